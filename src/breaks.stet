@@ -1,5 +1,6 @@
 // A commercial break, as it's stored.
 import ./ids { SpotId }
+import ./slot { Slot }
 
 const max_spots = 100
 
@@ -11,4 +12,4 @@ fn has_no_repeats(spots: [SpotId]) -> Bool {
   spots.all(spot => spots.count(other => other == spot) == 1)
 }
 
-pub data Break { spots: SpotList }
+pub data Break { slot: Slot, spots: SpotList }

@@ -3,6 +3,7 @@ import time { Date }
 import server/saved_state { Tx }
 import server/store
 import ./breaks { Break }
+import ./slot { Slot }
 
 const max_breaks_per_day = 500
 
@@ -11,6 +12,15 @@ pub type State { pub breaks: store.Table<(Date, Text), Break> = store.Table() }
 pub State is store.Tables
 
 pub const database = saved_state.Database<State>.new()
+
+fn State.is_free(self, date: Date, slot: Slot, apart_from: Str) -> Bool {
+  for row in @breaks.all().under(date) {
+    (_, id) = row.key()
+    if id != apart_from and row.value().slot.overlaps(slot) { return false }
+  }
+
+  true
+}
 
 pub State is saved_state.Stored {
   fn rules(before: State, after: State, edit tx: Tx) {
@@ -21,5 +31,12 @@ pub State is saved_state.Stored {
     })
 
     tx.guard_rule("a day has at most 500 breaks", within_limit, message: "The day has 500 breaks.")
+
+    no_overlap = breaks.all_changes(before.breaks, ((date, id), old_row, new_row) => {
+      row = new_row else return true
+      old_row?.slot == row.slot or after.is_free(date, row.slot, apart_from: id)
+    })
+
+    tx.guard_rule("no two breaks overlap", no_overlap, message: "That slot overlaps another break.")
   }
 }

@@ -10,13 +10,29 @@ fn may_put(before: State, date: Date, id: Str, row: Break) -> Bool {
   tx.broken_rule is none
 }
 
+fn empty_break(start: Int, frames: Int) -> Break {
+  Break { slot: Slot { start, frames }, spots: [] }
+}
+
 test "a day has at most 500 breaks" {
   var state = State {}
-  row = Break { spots: [] }
-  for i in 0..499 { state.breaks.insert((march(1), "{i}"), row) }
-  expect may_put(state, march(1), "499", row)
+  for i in 0..499 { state.breaks.insert((march(1), "{i}"), empty_break(i, 1)) }
+  expect may_put(state, march(1), "499", empty_break(499, 1))
 
-  state.breaks.insert((march(1), "499"), row)
-  expect not may_put(state, march(1), "500", row)
-  expect may_put(state, march(2), "500", row)
+  state.breaks.insert((march(1), "499"), empty_break(499, 1))
+  expect not may_put(state, march(1), "500", empty_break(500, 1))
+  expect may_put(state, march(2), "500", empty_break(500, 1))
+}
+
+test "no two breaks of a day overlap" {
+  var state = State {}
+  state.breaks.insert((march(1), "news"), empty_break(100, 50))
+  for (start, frames) in [(90, 11), (149, 10), (110, 10), (0, 1000), (100, 50)] {
+    expect not may_put(state, march(1), "sport", empty_break(start, frames))
+    expect may_put(state, march(2), "sport", empty_break(start, frames))
+    expect may_put(state, march(1), "news", empty_break(start, frames))
+  }
+
+  expect may_put(state, march(1), "sport", empty_break(90, 10))
+  expect may_put(state, march(1), "sport", empty_break(150, 10))
 }
