@@ -26,13 +26,15 @@ test "a break survives a crash" {
     expect put_break("news", "18:00:00;00", 1800, ["soap"]).status() == 201
     kill()
     start([])
+    expect staff().get("{day}/breaks/news").json_at("spots") == `["soap"]`
     expect put_break("news", "18:00:00;00", 1800, ["cars"]).status() == 200
   })
 }
 
-test "a stranger can't change the schedule" {
+test "a stranger can't read or change the schedule" {
   with_server(() => {
     expect anonymous().put("{day}/breaks/news", `{"spots":[]}`).status() == 401
+    expect anonymous().get(day).status() == 401
   })
 }
 
@@ -72,5 +74,27 @@ test "when two breaks want the same slot at once, only one gets it" {
     })
 
     expect statuses.sorted() == [201, 409]
+  })
+}
+
+test "a day lists its own breaks in airing order" {
+  with_server(() => {
+    _ = put_break("a-late", "22:00:00;00", 900, [])
+    _ = put_break("b-early", "06:00:00;00", 900, [])
+    listed = staff().get(day)
+    expect listed.text_at("breaks.0.id") == "b-early"
+    expect listed.text_at("breaks.1.start") == "22:00:00;00"
+    expect staff().get("/days/2027-03-03").int_at("breaks.size") == 0
+    expect staff().get("/days/2027-02-30").status() == 404
+  })
+}
+
+test "deleting a break frees its slot" {
+  with_server(() => {
+    _ = put_break("news", "18:00:00;00", 1800, [])
+    expect staff().delete("{day}/breaks/news").status() == 204
+    expect staff().delete("{day}/breaks/news").status() == 404
+    expect staff().get("{day}/breaks/news").status() == 404
+    expect put_break("sport", "18:00:00;00", 1800, []).status() == 201
   })
 }

@@ -13,6 +13,13 @@ pub State is store.Tables
 
 pub const database = saved_state.Database<State>.new()
 
+// A day's breaks with their ids, in airing order.
+pub fn State.breaks_on(self, date: Date) -> List<(Text, Break)> {
+  var rows = @breaks.all().under(date).map(row => (copy row.key().1, row.value()))
+  rows.sort_by(((_, row)) => row.slot.start)
+  rows
+}
+
 fn State.is_free(self, date: Date, slot: Slot, apart_from: Str) -> Bool {
   for row in @breaks.all().under(date) {
     (_, id) = row.key()
