@@ -1,0 +1,67 @@
+// Asks the ingest feed how long spots are.
+import error
+import json { Json }
+import settings
+import tasks
+import web
+import ./ids { SpotId }
+import ./packing { SourceFrames }
+
+const time_per_spot = 5s
+const time_for_all_spots = 30s
+const calls_at_once = 16
+
+pub type Feed { api: web.Client }
+
+pub type Problem = feed_down | timed_out | unknown_spot | malformed_length
+
+// Why a spot has no length. `detail` is for whoever has to mend the feed.
+pub data Failure is Json { spot: SpotId, problem: Problem, detail: Text }
+
+pub type Answer = length(SourceFrames) | failed(Failure)
+
+data LengthBody is Json { frames: SourceFrames }
+
+pub fn Feed.from_settings() -> Feed {
+  url = settings.url("INGEST_URL") else fail settings.invalid("INGEST_URL", "is required")
+  Feed { api: web.Client { site: web.site(url), timeout: time_per_spot } }
+}
+
+// Returns an answer for each spot, and asks just once about one that's listed twice. Spots are
+// asked about in order, and those that are left when time runs out are `:timed_out`.
+pub fn Feed.measure(self, spots: [SpotId]) -> Map<SpotId, Answer> {
+  distinct = Set.of(spots).keys()
+  answers = tasks.limit_waits(time_for_all_spots, () => {
+    tasks.map(distinct, max_tasks: calls_at_once, spot => (copy spot, @ask(spot)))
+  })
+
+  // Calls that a shutdown cut off say nothing about the feed, so they mustn't be reported.
+  if tasks.is_canceled() {
+    fail error.new(503, "Packing was interrupted.", code: "interrupted")
+  }
+
+  Map.of_pairs(answers)
+}
+
+fn Feed.ask(self, spot: SpotId) -> Answer {
+  sent = @api.send("/spots/{spot}", web.Request { max_body: 65_536 })
+  match sent {
+    :response(response) if response.status == 200 => read_length(spot, response.body)
+    :response(response) if response.status == 404 => failed(spot, :unknown_spot, "status 404")
+    :response(response) => failed(spot, :feed_down, "status {response.status}")
+    :too_large(200, _) => failed(spot, :malformed_length, sent.describe())
+    :timed_out | :canceled(_) => failed(spot, :timed_out, "no answer in time")
+    :too_large(_, _) | :truncated(_, _) | :not_sent(_) | :invalid(_) | :lost(_) => {
+      failed(spot, :feed_down, sent.describe())
+    }
+  }
+}
+
+fn read_length(spot: SpotId, body: [u8]) -> Answer {
+  parsed = json.decode<LengthBody>(body) catch e { return failed(spot, :malformed_length, "{e}") }
+  :length(parsed.frames)
+}
+
+fn failed(spot: SpotId, problem: Problem, detail: Str) -> Answer {
+  :failed(Failure { spot, problem, detail })
+}
