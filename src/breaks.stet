@@ -1,5 +1,7 @@
 // A commercial break, as it's stored.
 import ./ids { SpotId }
+import ./ingest { Answer, Failure }
+import ./packing { Spot }
 import ./slot { Slot }
 
 const max_spots = 100
@@ -12,4 +14,47 @@ fn has_no_repeats(spots: [SpotId]) -> Bool {
   spots.all(spot => spots.count(other => other == spot) == 1)
 }
 
-pub data Break { slot: Slot, spots: SpotList }
+// What came of the last attempt to pack a break. A packed break stores only the feed's lengths, so
+// every timecode that's shown comes straight from `packing.pack`.
+pub type Outcome = pending | packed(List<Spot>) | failed(List<Failure>)
+
+pub data Break { slot: Slot, spots: SpotList, outcome: Outcome = :pending }
+  where is_for_spots(outcome, spots)
+
+// A packed break has a length for each of its own spots, in order, and for no others.
+fn is_for_spots(outcome: Outcome, spots: [SpotId]) -> Bool {
+  :packed(measured) = outcome else return true
+  measured.map(spot => spot.id) == spots
+}
+
+pub fn Break.has_same_plan(self, other: Break) -> Bool {
+  @slot == other.slot and @spots == other.spots
+}
+
+// `answers` has to have each of the break's spots.
+pub fn Break.with_answers(self, answers: Map<SpotId, Answer>) -> Break {
+  claim result.slot == @slot and result.spots == @spots
+
+  // The break is packed if the feed gave a length for every spot, and then with just those lengths.
+  claim (result.outcome is :packed(_)) == @spots.all(id => answers.get(id) is some(:length(_)))
+  claim if result.outcome is :packed(measured) {
+    every spot in measured { answers.get(spot.id) == some(:length(spot.source_frames)) }
+  }
+
+  // Otherwise, every failure is reported.
+  claim every id in @spots {
+    if answers.get(id) is some(:failed(failure)) {
+      result.outcome is :failed(failures) and failures.has(failure)
+    }
+  }
+
+  var measured = List<Spot>(), failures = List<Failure>()
+  for id in @spots {
+    match answers.get(id) else panic("the feed was asked about every spot") {
+      :length(source_frames) => measured.push(Spot { id, source_frames })
+      :failed(failure) => failures.push(failure)
+    }
+  }
+
+  Break { ..self, outcome: if failures.is_empty() { :packed(measured) } else { :failed(failures) } }
+}

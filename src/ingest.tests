@@ -1,5 +1,4 @@
 // These tests call a fake feed over a simulated network, so that it can send any bytes at all.
-import client
 import fake_net { FakeNet, Network }
 import server/fakes
 

@@ -1,15 +1,39 @@
 // These tests run the real server on a simulated network, disk and clock.
 import json
 import tasks
-import server/scenarios { Reply, TestClient, anonymous, as_user, kill, start }
+import server/scenarios {
+  FakeResponse, PeerRequest, Peers, Reply, TestClient, anonymous, as_user, kill, peer_address,
+  set_peer, start, wait,
+}
 
-with scenarios
+// The ingest feed on a good day: what it sends for each spot that it knows.
+shared type FakeFeed {
+  bodies: Map<Text, Text> = Map.of_pairs([
+    ("soap", `{"frames":750}`),
+    ("cars", `{"frames":1500}`),
+    ("tea", `{"frames":375}`),
+    ("garbled", `{"frames":"thirty seconds"}`),
+  ]),
+}
+
+FakeFeed is Peers {
+  fn respond(edit self, request: PeerRequest) -> FakeResponse {
+    ["GET", "spots", spot] = request.route else panic("the feed has no such route")
+    FakeResponse { body: @bodies.get(spot) else return FakeResponse { status: 404 } }
+  }
+}
+
+with scenarios, Peers = FakeFeed {}
 
 const day = "/days/2027-03-02"
 const staff_token = "a-token-for-traffic-staff"
 
 fn with_server(scene: fn()) {
-  scenarios.run(main, settings: ["STAFF_TOKENS=ann:{staff_token}"], scene)
+  scenarios.run(
+    main,
+    settings: ["STAFF_TOKENS=ann:{staff_token}", "INGEST_URL={peer_address("feed")}"],
+    scene,
+  )
 }
 
 fn staff() -> TestClient {
@@ -96,5 +120,108 @@ test "deleting a break frees its slot" {
     expect staff().delete("{day}/breaks/news").status() == 404
     expect staff().get("{day}/breaks/news").status() == 404
     expect put_break("sport", "18:00:00;00", 1800, []).status() == 201
+  })
+}
+
+fn pack_break(id: Str) -> Reply { staff().post("{day}/breaks/{id}/pack", "") }
+
+fn status_of(id: Str) -> Text { staff().get("{day}/breaks/{id}").text_at("status") }
+
+test "a packed break has a timecode for each spot that fits, and lists the others" {
+  with_server(() => {
+    _ = put_break("news", "18:00:30;01", 1500, ["soap", "cars", "tea"])
+    packed = pack_break("news")
+    expect packed.text_at("status") == "packed" and packed.int_at("placed.size") == 2
+    expect packed.json_at("placed.0")
+      == `{"spot":"soap","start":"18:00:30;01","frames":899,"source_frames":750}`
+    expect packed.json_at("placed.1")
+      == `{"spot":"tea","start":"18:01:00;02","frames":450,"source_frames":375}`
+    expect packed.json_at("not_fitting") == `["cars"]`
+
+    kill()
+    start([])
+    expect staff().get("{day}/breaks/news").body == packed.body
+    expect pack_break("nowhere").status() == 404
+  })
+}
+
+test "a break with any bad length reports each one, and gets no timecodes" {
+  with_server(() => {
+    _ = put_break("news", "18:00:00;00", 3600, ["soap", "garbled", "lost"])
+    report = pack_break("news")
+    expect report.text_at("status") == "failed" and report.int_at("placed.size") == 0
+    expect report.text_at("failures.0.spot") == "garbled"
+    expect report.text_at("failures.0.problem") == "malformed_length"
+    expect report.text_at("failures.1.problem") == "unknown_spot"
+  })
+}
+
+test "packing again uses what the feed says now, and never an earlier length" {
+  with_server(() => {
+    _ = put_break("news", "18:00:00;00", 3600, ["soap"])
+    expect pack_break("news").int_at("placed.0.frames") == 899
+
+    set_peer("feed", :down)
+    expect pack_break("news").text_at("failures.0.problem") == "feed_down"
+    set_peer("feed", :stall)
+    expect pack_break("news").text_at("failures.0.problem") == "timed_out"
+    expect status_of("news") == "failed"
+
+    set_peer("feed", :ok)
+    Peers.bodies["soap"] = `{"frames":500}`
+    expect pack_break("news").int_at("placed.0.frames") == 599
+  })
+}
+
+test "an edit unpacks a break, but sending it unchanged doesn't" {
+  with_server(() => {
+    _ = put_break("news", "18:00:00;00", 3600, ["soap"])
+    _ = pack_break("news")
+    expect put_break("news", "18:00:00;00", 3600, ["soap"]).text_at("status") == "packed"
+    expect put_break("news", "18:00:00;00", 3599, ["soap"]).text_at("status") == "pending"
+    _ = pack_break("news")
+    _ = put_break("news", "18:00:00;00", 3599, ["tea"])
+    expect status_of("news") == "pending"
+  })
+}
+
+// Returns the reply to `slow`, during which the feed takes two seconds and `meanwhile` runs.
+fn interrupted(slow: concurrent fn() -> Reply, meanwhile: concurrent fn()) -> Reply {
+  set_peer("feed", :slow(2s))
+  tasks.all(slow, () => {
+    wait(1s)
+    set_peer("feed", :ok)
+    meanwhile()
+  }).0
+}
+
+test "packing doesn't undo an edit or a deletion that's made meanwhile" {
+  with_server(() => {
+    _ = put_break("news", "18:00:00;00", 3600, ["soap"])
+    edited = interrupted(
+      () => pack_break("news"),
+      () => { _ = put_break("news", "18:00:00;00", 3600, ["tea"]) },
+    )
+
+    expect edited.status() == 409 and status_of("news") == "pending"
+
+    deleted =
+      interrupted(() => pack_break("news"), () => { _ = staff().delete("{day}/breaks/news") })
+    expect deleted.status() == 409 and staff().get(day).int_at("breaks.size") == 0
+  })
+}
+
+test "a slow attempt that fails doesn't undo a later one that worked" {
+  with_server(() => {
+    _ = put_break("news", "18:00:00;00", 3600, ["soap"])
+    slow = interrupted(
+      () => pack_break("news"),
+      () => {
+        _ = pack_break("news")
+        Peers.bodies["soap"] = "garbage"
+      },
+    )
+
+    expect slow.status() == 409 and status_of("news") == "packed"
   })
 }

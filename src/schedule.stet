@@ -37,6 +37,7 @@ fn BreakBody.slot(self) -> Slot {
   Slot { start, frames: @slot_frames }
 }
 
+// An edit makes a break pending again. Sending it unchanged keeps its packing.
 fn put_break(
   caller: Staff<Text>,
   request: Request,
@@ -46,10 +47,14 @@ fn put_break(
 ) -> Response {
   slot = body.slot()
   database.write(request, caller, (state, _) => {
-    is_new = not state.breaks.has((date, id))
+    current = state.breaks.get((date, id))
     row = Break { slot, spots: body.spots }
+    if current is some(same) and same.has_same_plan(row) {
+      return http.json_of(200, views.of_break(id, same))
+    }
+
     state.breaks.put((date, id), row)
-    http.json_of(if is_new { 201 } else { 200 }, views.of_break(id, row))
+    http.json_of(if current is none { 201 } else { 200 }, views.of_break(id, row))
   })
 }
 

@@ -20,6 +20,17 @@ pub fn State.breaks_on(self, date: Date) -> List<(Text, Break)> {
   rows
 }
 
+// Saves an attempt to pack `seen`, which was read before the feed was asked. Returns false, and
+// saves nothing, if the break has since been edited or deleted, or if someone else has packed it
+// with another result.
+pub fn State.save_attempt(edit self, date: Date, id: Str, seen: Break, attempt: Break) -> Bool {
+  current = @breaks.get((date, id)) else return false
+  if not current.has_same_plan(attempt) { return false }
+  if current.outcome is :packed(_) and current != seen and current != attempt { return false }
+  @breaks.put((date, id), attempt)
+  true
+}
+
 fn State.is_free(self, date: Date, slot: Slot, apart_from: Str) -> Bool {
   for row in @breaks.all().under(date) {
     (_, id) = row.key()

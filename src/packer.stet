@@ -1,0 +1,29 @@
+// The routes that pack breaks. Each reads its breaks, asks the feed, and then saves in one change.
+import error
+import settings
+import time { Date }
+import server/http { Request, Response, Staff }
+import server/verbs { Verbs }
+import ./ids { BreakId }
+import ./ingest { Feed }
+import ./state { database }
+import ./views
+
+pub fn add_routes(edit router: http.Router<Text>) {
+  router.with(http.Options { time_limit: 60s }, group => {
+    group.write("POST /days/:date/breaks/:id/pack", pack_break)
+  })
+}
+
+// A failure of the feed is a result to save and report, so it gets 200 too.
+fn pack_break(caller: Staff<Text>, request: Request, date: Date, id: BreakId) -> Response {
+  seen = error.found(database.read(request, state => state.breaks.get((date, id))))
+  attempt = seen.with_answers(settings.Given<Feed>.get().measure(seen.spots))
+  database.write(request, caller, (state, _) => {
+    if not state.save_attempt(date, id, seen, attempt) {
+      fail error.conflict("The break changed while it was being packed.", code: "changed")
+    }
+
+    http.json_of(200, views.of_break(id, attempt))
+  })
+}
