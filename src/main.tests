@@ -2,8 +2,8 @@
 import json
 import tasks
 import server/scenarios {
-  FakeResponse, PeerRequest, Peers, Reply, TestClient, anonymous, as_user, kill, peer_address,
-  set_peer, start, wait,
+  FakeResponse, PeerRequest, Peers, Reply, TestClient, anonymous, as_user, checkpoint, kill,
+  peer_address, set_peer, start, wait,
 }
 
 // The ingest feed on a good day: what it sends for each spot that it knows.
@@ -223,5 +223,98 @@ test "a slow attempt that fails doesn't undo a later one that worked" {
     )
 
     expect slow.status() == 409 and status_of("news") == "packed"
+  })
+}
+
+fn pack_day() -> Reply { staff().post("{day}/pack", "") }
+
+fn put_two_breaks() {
+  expect put_break("news", "18:00:00;00", 3600, ["soap", "cars"]).status() == 201
+  expect put_break("sport", "19:00:00;00", 3600, ["tea", "soap"]).status() == 201
+}
+
+test "a bad length fails just the breaks that have that spot" {
+  with_server(() => {
+    put_two_breaks()
+    _ = put_break("film", "20:00:00;00", 3600, ["soap", "garbled"])
+    _ = put_break("dawn", "05:00:00;00", 3600, ["garbled"])
+    _ = put_break("unsold", "06:00:00;00", 3600, [])
+
+    since = checkpoint()
+    report = pack_day()
+    expect report.json_at("unpacked") == `["dawn","film"]`
+    expect report.text_at("breaks.3.placed.1.start") == "19:00:15;00"
+    expect since.outgoing_calls("GET").size == 4  // one for each different spot
+    expect staff().get(day).body == report.body
+  })
+}
+
+test "packing a day keeps its packed breaks through an outage, and catches up afterward" {
+  with_server(() => {
+    put_two_breaks()
+    _ = pack_break("news")
+    set_peer("feed", :down)
+    expect pack_day().json_at("unpacked") == `["sport"]`
+    set_peer("feed", :ok)
+    expect pack_day().json_at("unpacked") == "[]"
+  })
+}
+
+test "a day that a slow feed can't finish in time is reported, and done by the next request" {
+  with_server(() => {
+    for hour in 10..12 {
+      spots = List.filled_by(100, i => "spot-{hour}-{i}")
+      for spot in spots { Peers.bodies[spot] = `{"frames":25}` }
+      _ = put_break("at-{hour}", "{hour}:00:00;00", 3600, spots)
+    }
+
+    set_peer("feed", :slow(4s))
+    report = pack_day()
+    expect report.json_at("unpacked") == `["at-11"]`
+    expect report.text_at("breaks.1.failures.0.problem") == "timed_out"
+    expect pack_day().json_at("unpacked") == "[]"
+  })
+}
+
+test "a break that's edited while its day is being packed stays pending" {
+  with_server(() => {
+    put_two_breaks()
+    report =
+      interrupted(() => pack_day(), () => { _ = put_break("news", "18:00:00;00", 900, ["tea"]) })
+    expect report.json_at("unpacked") == `["news"]`
+    expect report.json_at("breaks.0.spots") == `["tea"]` and status_of("news") == "pending"
+  })
+}
+
+test "when staff pack and edit at once, the edit stands and nothing old is placed" {
+  with_server(() => {
+    put_two_breaks()
+    _ = simulate(only: [], () => {
+      tasks.all(
+        () => pack_day(),
+        () => pack_break("news"),
+        () => put_break("news", "18:00:00;00", 900, ["tea"]),
+      )
+    })
+
+    news = staff().get("{day}/breaks/news")
+    expect news.json_at("spots") == `["tea"]` and not news.contains("soap")
+    expect status_of("sport") == "packed"
+  })
+}
+
+test "whatever fails, a day is saved whole or not at all, and packing again finishes it" {
+  with_server(() => {
+    put_two_breaks()
+    reply = simulate(() => pack_day())
+
+    saved = staff().get(day)
+    if reply.end is :status(200) { expect saved.body == reply.body }
+    expect (status_of("news") == "pending") == (status_of("sport") == "pending")
+
+    whole = pack_day()
+    expect whole.json_at("unpacked") == "[]"
+    expect whole.int_at("breaks.0.placed.1.frames") == 1798
+    expect whole.int_at("breaks.1.placed.0.frames") == 450
   })
 }

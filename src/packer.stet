@@ -11,7 +11,24 @@ import ./views
 
 pub fn add_routes(edit router: http.Router<Text>) {
   router.with(http.Options { time_limit: 60s }, group => {
+    group.write("POST /days/:date/pack", pack_day)
     group.write("POST /days/:date/breaks/:id/pack", pack_break)
+  })
+}
+
+// Breaks that are already packed are left alone. So this can be repeated until the day is whole,
+// and an outage of the feed can't cost the day what it has.
+fn pack_day(caller: Staff<Text>, request: Request, date: Date) -> Response {
+  waiting = database.read(request, state => {
+    state.breaks_on(date).filter(((_, row)) => row.outcome is not :packed(_))
+  })
+
+  answers = settings.Given<Feed>.get().measure(waiting.flat_map(((_, row)) => row.spots))
+  attempts = waiting.map(((_, row)) => row.with_answers(answers))
+  database.write(request, caller, (state, _) => {
+    // A break that changed meanwhile isn't saved over, and the reply shows it as it is now.
+    for at, (id, seen) in waiting { _ = state.save_attempt(date, id, seen, attempts[at]) }
+    http.json_of(200, views.of_day(state, date))
   })
 }
 

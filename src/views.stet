@@ -8,7 +8,8 @@ import ./packing { Placement }
 import ./state { State }
 import ./timecode { Timecode }
 
-pub data DayView is Json { date: Date, breaks: List<BreakView> }
+// `unpacked` has the ids of the breaks that are pending or have failed.
+pub data DayView is Json { date: Date, unpacked: List<Text>, breaks: List<BreakView> }
 
 pub type Status = pending | packed | failed
 
@@ -26,7 +27,9 @@ pub data BreakView is Json {
 pub data PlacementView { spot: SpotId, start: Timecode, frames: Int, source_frames: Int }
 
 pub fn of_day(state: State, date: Date) -> DayView {
-  DayView { date, breaks: state.breaks_on(date).map(((id, row)) => of_break(id, row)) }
+  breaks = state.breaks_on(date).map(((id, row)) => of_break(id, row))
+  unpacked = breaks.filter(view => view.status != :packed).map(view => view.id)
+  DayView { date, unpacked, breaks }
 }
 
 pub fn of_break(id: Str, row: Break) -> BreakView {
