@@ -38,7 +38,8 @@ fn main() {
   http_config.validate(host)
   with saved_state.Store = database.open(), settings.Given = settings.give(feed) {
     cores.each(config.core_count(port), _ => {
-      with Http = client.new_pool() {
+      // The pool is quiet because packer logs each failed call, along with its break.
+      with Http = client.new_pool(quiet: true) {
         http.serve(
           host,
           port,

@@ -318,3 +318,25 @@ test "whatever fails, a day is saved whole or not at all, and packing again fini
     expect whole.int_at("breaks.1.placed.0.frames") == 450
   })
 }
+
+fn has_line(lines: [Text], parts: [Str]) -> Bool {
+  lines.any(line => parts.all(part => line.contains(part)))
+}
+
+test "feed failures and spots that don't fit are logged with their break and spot" {
+  with_server(() => {
+    _ = put_break("news", "18:00:00;00", 900, ["soap", "cars"])
+    _ = put_break("film", "20:00:00;00", 3600, ["soap", "garbled"])
+
+    since = checkpoint()
+    _ = pack_day()
+    set_peer("feed", :status(503))
+    _ = pack_break("news")
+
+    lines = since.log_lines()
+    expect has_line(lines, ["doesn't fit", "2027-03-02", `break="news"`, `spot="cars"`])
+    expect has_line(lines, ["malformed_length", `break="film"`, `spot="garbled"`])
+    expect has_line(lines, ["feed_down", "status 503", `break="news"`, `spot="soap"`])
+    expect not has_line(lines, [`break="film"`, `spot="soap"`])
+  })
+}

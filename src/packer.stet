@@ -1,11 +1,14 @@
 // The routes that pack breaks. Each reads its breaks, asks the feed, and then saves in one change.
 import error
+import logging
 import settings
 import time { Date }
 import server/http { Request, Response, Staff }
 import server/verbs { Verbs }
+import ./breaks { Break }
 import ./ids { BreakId }
 import ./ingest { Feed }
+import ./packing
 import ./state { database }
 import ./views
 
@@ -25,6 +28,7 @@ fn pack_day(caller: Staff<Text>, request: Request, date: Date) -> Response {
 
   answers = settings.Given<Feed>.get().measure(waiting.flat_map(((_, row)) => row.spots))
   attempts = waiting.map(((_, row)) => row.with_answers(answers))
+  for at, (id, _) in waiting { log_problems(date, id, attempts[at]) }
   database.write(request, caller, (state, _) => {
     // A break that changed meanwhile isn't saved over, and the reply shows it as it is now.
     for at, (id, seen) in waiting { _ = state.save_attempt(date, id, seen, attempts[at]) }
@@ -36,6 +40,7 @@ fn pack_day(caller: Staff<Text>, request: Request, date: Date) -> Response {
 fn pack_break(caller: Staff<Text>, request: Request, date: Date, id: BreakId) -> Response {
   seen = error.found(database.read(request, state => state.breaks.get((date, id))))
   attempt = seen.with_answers(settings.Given<Feed>.get().measure(seen.spots))
+  log_problems(date, id, attempt)
   database.write(request, caller, (state, _) => {
     if not state.save_attempt(date, id, seen, attempt) {
       fail error.conflict("The break changed while it was being packed.", code: "changed")
@@ -43,4 +48,22 @@ fn pack_break(caller: Staff<Text>, request: Request, date: Date, id: BreakId) ->
 
     http.json_of(200, views.of_break(id, attempt))
   })
+}
+
+fn log_problems(date: Date, id: Str, attempt: Break) {
+  with Log = logging.ExtraFields { fields: [("date", "{date}"), ("break", "{id}")] } {
+    match attempt.outcome {
+      :pending => {}
+      :packed(spots) => for spot in packing.pack(attempt.slot, spots).not_fitting {
+        logging.warn("a spot doesn't fit its break", [("spot", "{spot.id}")])
+      }
+      :failed(failures) => for failure in failures {
+        logging.error("a break can't be packed, as the feed gave no length", [
+          ("spot", "{failure.spot}"),
+          ("problem", "{failure.problem}"),
+          ("detail", "{failure.detail}"),
+        ])
+      }
+    }
+  }
 }
