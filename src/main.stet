@@ -11,6 +11,7 @@ import server/http
 import server/saved_state
 import ./ingest { Feed }
 import ./packer
+import ./playout
 import ./schedule
 import ./state { database }
 
@@ -19,11 +20,21 @@ const staff_role = 1
 fn add_routes(edit router: http.Router<Text>) {
   schedule.add_routes(edit router)
   packer.add_routes(edit router)
+  playout.add_routes(edit router)
   router.health("/healthz", () => true)
 }
 
-fn sign_in(request: http.SignInRequest, staff: config.Tokens) -> auth.SignIn<Text> {
-  auth.by_proof(auth.verify_token(request.bearer(), staff), staff_role)
+// A playout client is signed in with no role, so it can only read.
+fn sign_in(
+  request: http.SignInRequest,
+  staff: config.Tokens,
+  playout_clients: config.Tokens,
+) -> auth.SignIn<Text> {
+  if auth.verify_token(request.bearer(), staff) is some(proof) {
+    return auth.by_proof(proof, staff_role)
+  }
+
+  auth.by_token(request.bearer(), playout_clients)
 }
 
 fn main() {
@@ -31,6 +42,16 @@ fn main() {
   host = settings.host("HOST") else "127.0.0.1"
   port = settings.port("PORT") else 8080
   staff = config.tokens_from_env("STAFF_TOKENS")
+  playout_clients = if settings.has("PLAYOUT_TOKENS") {
+    config.tokens_from_env("PLAYOUT_TOKENS")
+  } else {
+    config.empty_tokens()
+  }
+
+  if playout_clients.overlaps(staff) {
+    fail settings.invalid("PLAYOUT_TOKENS", "has a token that's in STAFF_TOKENS too")
+  }
+
   feed = Feed.from_settings()
   http_config = http.Config { max_body: 65_536, staff_role, logged_params: ["date", "id"] }
 
@@ -44,7 +65,7 @@ fn main() {
           host,
           port,
           http_config,
-          request => sign_in(request, staff),
+          request => sign_in(request, staff, playout_clients),
           http.coded_errors,
           add_routes,
           store: database.upkeep(),

@@ -27,11 +27,16 @@ with scenarios, Peers = FakeFeed {}
 
 const day = "/days/2027-03-02"
 const staff_token = "a-token-for-traffic-staff"
+const playout_token = "a-token-for-a-playout-client"
 
 fn with_server(scene: fn()) {
   scenarios.run(
     main,
-    settings: ["STAFF_TOKENS=ann:{staff_token}", "INGEST_URL={peer_address("feed")}"],
+    settings: [
+      "STAFF_TOKENS=ann:{staff_token}",
+      "PLAYOUT_TOKENS=desk:{playout_token}",
+      "INGEST_URL={peer_address("feed")}",
+    ],
     scene,
   )
 }
@@ -338,5 +343,45 @@ test "feed failures and spots that don't fit are logged with their break and spo
     expect has_line(lines, ["malformed_length", `break="film"`, `spot="garbled"`])
     expect has_line(lines, ["feed_down", "status 503", `break="news"`, `spot="soap"`])
     expect not has_line(lines, [`break="film"`, `spot="soap"`])
+  })
+}
+
+fn playout_client() -> TestClient {
+  as_user("desk").with_header("authorization", "Bearer {playout_token}")
+}
+
+test "the playout list has every requested spot once, and timecodes only for those that air" {
+  with_server(() => {
+    _ = put_break("film", "20:00:00;00", 3600, ["soap", "garbled"])
+    _ = put_break("news", "18:00:30;01", 1500, ["soap", "cars", "tea"])
+    _ = pack_day()
+    _ = put_break("dawn", "05:00:00;00", 3600, ["tea"])
+
+    list = playout_client().get("{day}/playout.csv")
+    expect list.header("content-type") == "text/csv; charset=utf-8"
+    expect list.header("content-disposition").contains("playout-2027-03-02.csv")
+    expect list.body.lines() == [
+      "break,spot,status,start,frames,problem",
+      "dawn,tea,pending,,,",
+      "news,soap,placed,18:00:30;01,899,",
+      "news,tea,placed,18:01:00;02,450,",
+      "news,cars,not_fitting,,,",
+      "film,soap,failed,,,",
+      "film,garbled,failed,,,malformed_length",
+    ]
+  })
+}
+
+test "a playout client can't change anything, and a stranger can't download the list" {
+  with_server(() => {
+    put_two_breaks()
+    body = `{"start":"18:00:00;00","slot_frames":900,"spots":[]}`
+    expect playout_client().put("{day}/breaks/news", body).status() == 403
+    expect playout_client().delete("{day}/breaks/news").status() == 403
+    expect playout_client().post("{day}/breaks/news/pack", "").status() == 403
+    expect playout_client().post("{day}/pack", "").status() == 403
+
+    stranger = anonymous().with_header("authorization", "Bearer [REDACTED]")
+    expect stranger.get("{day}/playout.csv").status() == 401
   })
 }
