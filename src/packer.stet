@@ -13,7 +13,9 @@ import ./state { database }
 import ./views
 
 pub fn add_routes(edit router: http.Router<Text>) {
-  router.with(http.Options { time_limit: 60s }, group => {
+  // When the feed is down, the largest day logs 50,000 lines at a stretch. That takes about 100 ms,
+  // which is too near the default CPU limit for a slower machine.
+  router.with(http.Options { time_limit: 60s, cpu: 2s }, group => {
     group.write("POST /days/:date/pack", pack_day)
     group.write("POST /days/:date/breaks/:id/pack", pack_break)
   })
