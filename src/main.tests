@@ -1,6 +1,8 @@
 // These tests run the real server on a simulated network, disk and clock.
 import json
 import tasks
+import server/access_test { Customer }
+import server/request_search
 import server/scenarios {
   FakeResponse, PeerRequest, Peers, Reply, TestClient, anonymous, as_user, checkpoint, kill,
   peer_address, set_peer, start, wait,
@@ -384,4 +386,17 @@ test "a playout client can't change anything, and a stranger can't download the 
     stranger = anonymous().with_header("authorization", "Bearer [REDACTED]")
     expect stranger.get("{day}/playout.csv").status() == 401
   })
+}
+
+// There's one schedule, which all staff share, so every "customer" is the same person.
+fn set_up_staff(name: Str) -> Customer {
+  _ = put_break(name, "18:00:00;00", 1500, ["soap", "cars", "tea"])
+  _ = put_break("{name}-late", "23:59:00;02", 1798, ["garbled"])
+  _ = pack_break(name)
+  _ = pack_day()
+  Customer { people: [staff()] }
+}
+
+test "no sequence of requests causes a panic or a 500" (seed: request_search.Seed) {
+  request_search.run(with_server, seed, set_up_staff)
 }
