@@ -25,3 +25,24 @@ SPEC.md leaves these open. Each is followed by what the service does today.
    get no timecodes.
 6. The playout list never airs an old version of a break, or half of a packing, whatever is edited
    or shut down meanwhile.
+
+## Other rules
+- An id has 1 to 64 ASCII letters, digits, `-`, `_` or `.`, and begins with a letter or a digit.
+  Case matters.
+- A day has at most 500 breaks, and a break at most 100 spots. A break with no spots packs as empty.
+- A timecode needs its semicolon. One that drop-frame skips gets 400, and isn't moved to the next.
+- A slot that overlaps another of its day gets 409. It may begin on the frame after another ends.
+- A spot fits if the break's rounded total does. Each break rounds afresh from its own start, and
+  unused frames are left at its end.
+- Changing a break's slot or spots makes it pending. Saving it unchanged keeps its packing.
+- One bad length fails the whole break, even if that spot might not have fitted.
+- A length is a JSON whole number from 1 to 2,160,000 (a day), in a 200 of at most 64 KiB. Other
+  fields are ignored. A 404 is `unknown_spot`, and any other status is `feed_down`.
+- A request asks the feed once about each spot, 16 at a time, and doesn't retry. A spot gets 5 s and
+  all of them 30 s. Those that are left are `timed_out`, and packing the day again carries on.
+- An attempt isn't saved if, meanwhile, its break was edited, deleted or packed with another result.
+  Packing one break then gets 409, and packing a day shows that break as it now is.
+- A day's packing is saved in one change. If a shutdown cuts it off first, it gets 504, and nothing
+  is saved or blamed on the feed.
+- A date with no breaks is an empty day, and not a 404. Past days can be edited, and are kept.
+- The playout list is plain CSV for programs, so a spreadsheet may show the id 007 as 7.
