@@ -20,6 +20,8 @@ pub data Packing { placed: List<Placement>, not_fitting: List<Spot> }
 // Airs the spots back to back from the start of the slot, in the order given. One that doesn't fit
 // in what's left is skipped, and later ones are still tried.
 pub fn pack(slot: Slot, spots: [Spot]) -> Packing {
+  claim never panics
+
   // After every spot, the frames aired are within half a frame of the exact total.
   claim every count in 0..=result.placed.size {
     is_within_half_a_frame(aired(result.placed[..count]), sourced(result.placed[..count]))
