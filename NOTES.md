@@ -39,7 +39,8 @@ SPEC.md leaves these open. Each is followed by what the service does today.
 - A length is a JSON whole number from 1 to 2,160,000 (a day), in a 200 of at most 64 KiB. Other
   fields are ignored. A 404 is `unknown_spot`, and any other status is `feed_down`.
 - A request asks the feed once about each spot, 16 at a time, and doesn't retry. A spot gets 5 s and
-  all of them 30 s. Those that are left are `timed_out`, and packing the day again carries on.
+  all of them 30 s. Those that are left are `timed_out`, and so is a 200 whose body comes too late.
+  Packing the day again carries on.
 - An attempt isn't saved if, meanwhile, its break was edited, deleted or packed with another result.
   Packing one break then gets 409, and packing a day shows that break as it now is.
 - A day's packing is saved in one change. If a shutdown cuts it off first, it gets 504, and nothing

@@ -44,14 +44,26 @@ pub fn Feed.measure(self, spots: [SpotId]) -> Map<SpotId, Answer> {
 }
 
 fn Feed.ask(self, spot: SpotId) -> Answer {
-  sent = @api.send("/spots/{spot}", web.Request { max_body: 65_536 })
+  interpret(spot, @api.send("/spots/{spot}", web.Request { max_body: 65_536 }))
+}
+
+fn interpret(spot: SpotId, sent: web.SendResult) -> Answer {
+  // Any status but 200 settles it, whatever became of the body.
+  if sent.status() is some(status) and status != 200 {
+    return failed(spot, if status == 404 { :unknown_spot } else { :feed_down }, "status {status}")
+  }
+
   match sent {
-    :response(response) if response.status == 200 => read_length(spot, response.body)
-    :response(response) if response.status == 404 => failed(spot, :unknown_spot, "status 404")
-    :response(response) => failed(spot, :feed_down, "status {response.status}")
-    :too_large(200, _) => failed(spot, :malformed_length, sent.describe())
-    :timed_out | :canceled(_) => failed(spot, :timed_out, "no answer in time")
-    :too_large(_, _) | :truncated(_, _) | :not_sent(_) | :invalid(_) | :lost(_) => {
+    :response(response) => read_length(spot, response.body)
+    :too_large(_, _) => failed(spot, :malformed_length, sent.describe())
+    // Time can run out before the call is sent, while it waits, or partway through the body.
+    :not_sent(:timed_out)
+        | :timed_out
+        | :canceled(_)
+        | :truncated(_, :timed_out | :stalled | :out_of_time) => {
+      failed(spot, :timed_out, "no answer in time")
+    }
+    :truncated(_, _) | :not_sent(_) | :invalid(_) | :lost(_) => {
       failed(spot, :feed_down, sent.describe())
     }
   }

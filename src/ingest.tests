@@ -69,3 +69,29 @@ test "a feed is down if it isn't listening, hangs up or breaks off" {
     expect exchange(reply).1.problem() == :feed_down
   }
 }
+
+test "a 404 is an unknown spot, even if its page is too long or breaks off" {
+  reply = each(http_reply(404, "x".repeat(70_000)), "HTTP/1.1 404 X\r\ncontent-length: 9\r\n\r\n")
+  expect exchange(reply).1.problem() == :unknown_spot
+}
+
+test "a reply may have 64 KiB, and no more" {
+  expect exchange(http_reply(200, `{"frames":750}`.pad_end(65_536))).1 == :length(750)
+  expect exchange(http_reply(200, `{"frames":750}`.pad_end(65_537))).1.problem()
+    == :malformed_length
+}
+
+// The simulated network doesn't give all of these. test/slow_feed.py gets them from a real one.
+test "a call that runs out of time is timed out, however far it got" {
+  late: List<web.SendResult> = [
+    :not_sent(:timed_out),
+    :timed_out,
+    :canceled(none),
+    :canceled(200),
+    :truncated(200, :timed_out),
+    :truncated(200, :stalled),
+    :truncated(200, :out_of_time),
+  ]
+
+  for sent in late { expect interpret("soap", sent).problem() == :timed_out }
+}

@@ -2,20 +2,13 @@
 """Runs the largest day that the limits allow through the built server, against a real feed, and
 checks its playout list with exact fractions."""
 import csv
-import http.client
 import json
-import os
-import socketserver
-import subprocess
-import threading
 import time
 from fractions import Fraction
 
+from harness import call, length_reply, start_feed, start_server
+
 BREAKS, SPOTS_PER_BREAK, SLOT_FRAMES = 500, 100, 3500
-DAY = "/days/2027-03-02"
-TOKEN = "a-token-for-traffic-staff"
-PORT = int(os.environ["PORT"])
-FEED_PORT = PORT + 1
 
 
 def spot_ids(number):
@@ -35,41 +28,6 @@ def frame_of(timecode):
 
 def start_of(number):
     return f"{number * 2 // 60:02}:{number * 2 % 60:02}:30;00"
-
-
-class Feed(socketserver.StreamRequestHandler):
-    def handle(self):
-        for line in self.rfile:
-            if line.startswith(b"GET "):
-                body = b'{"frames":%d}' % source_frames(line.split()[1].removeprefix(b"/spots/"))
-            elif line == b"\r\n":
-                self.wfile.write(b"HTTP/1.1 200 OK\r\ncontent-length: %d\r\n\r\n%s" % (len(body), body))
-
-
-class FeedServer(socketserver.ThreadingTCPServer):
-    allow_reuse_address = daemon_threads = True
-    request_queue_size = 128
-
-
-def start_server():
-    settings = {"STAFF_TOKENS": f"ann:{TOKEN}", "INGEST_URL": f"http://127.0.0.1:{FEED_PORT}"}
-    with open("server.log", "a") as log:
-        process = subprocess.Popen(
-            [os.environ["PROGRAM"]], env=os.environ | settings, stdout=subprocess.PIPE, stderr=log
-        )
-    assert process.stdout.readline().startswith(b"ready"), "the server didn't start"
-    return process
-
-
-def call(method, path, body=None, expected=200):
-    connection = http.client.HTTPConnection("127.0.0.1", PORT, timeout=90)
-    headers = {"authorization": f"Bearer {TOKEN}", "content-type": "application/json"}
-    connection.request(method, DAY + path, body and json.dumps(body), headers)
-    response = connection.getresponse()
-    text = response.read().decode()
-    connection.close()
-    assert response.status == expected, f"{method} {path}: {response.status} {text[:200]}"
-    return text
 
 
 def timed(label, method, path):
@@ -102,8 +60,7 @@ try:
     assert len(json.loads(timed("pack with the feed down", "POST", "/pack"))["unpacked"]) == BREAKS
     assert timed("download with every break failed", "GET", "/playout.csv").count("feed_down") == 50_000
 
-    feed = FeedServer(("127.0.0.1", FEED_PORT), Feed)
-    threading.Thread(target=feed.serve_forever, daemon=True).start()
+    start_feed(lambda spot: length_reply(source_frames(spot)))
     packed = timed("pack", "POST", "/pack")
     assert json.loads(packed)["unpacked"] == []
 
