@@ -283,6 +283,23 @@ test "a day that a slow feed can't finish in time is reported, and done by the n
   })
 }
 
+test "breaks that the feed keeps refusing don't use up the time of those after them" {
+  with_server(() => {
+    // A request has time to ask about just one of these breaks.
+    for hour in 10..14 {
+      _ = put_break("at-{hour}", "{hour}:00:00;00", 3600, List.filled_by(100, i => "x-{hour}-{i}"))
+    }
+
+    _ = put_break("news", "18:00:00;00", 3600, ["soap"])
+    set_peer("feed", :slow(4s))
+    for _ in 0..3 {
+      expect pack_day().text_at("breaks.4.failures.0.problem") == "timed_out"
+    }
+
+    expect pack_day().json_at("unpacked") == `["at-10","at-11","at-12","at-13"]`
+  })
+}
+
 test "a break that's edited while its day is being packed stays pending" {
   with_server(() => {
     put_two_breaks()

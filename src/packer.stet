@@ -6,7 +6,7 @@ import time { Date }
 import server/http { Request, Response, Staff }
 import server/verbs { Verbs }
 import ./breaks { Break }
-import ./ids { BreakId }
+import ./ids { BreakId, SpotId }
 import ./ingest { Feed }
 import ./packing
 import ./state { database }
@@ -28,7 +28,7 @@ fn pack_day(caller: Staff<Text>, request: Request, date: Date) -> Response {
     state.breaks_on(date).filter(((_, row)) => row.outcome is not :packed(_))
   })
 
-  answers = settings.Given<Feed>.get().measure(waiting.flat_map(((_, row)) => row.spots))
+  answers = settings.Given<Feed>.get().measure(spots_to_ask_about(waiting))
   attempts = waiting.map(((_, row)) => row.with_answers(answers))
   for at, (id, _) in waiting { log_problems(date, id, attempts[at]) }
   database.write(request, caller, (state, _) => {
@@ -36,6 +36,22 @@ fn pack_day(caller: Staff<Text>, request: Request, date: Date) -> Response {
     for at, (id, seen) in waiting { _ = state.save_attempt(date, id, seen, attempts[at]) }
     http.json_of(200, views.of_day(state, date))
   })
+}
+
+// Begins where the last request ran out of time, and wraps around. Otherwise, early breaks that the
+// feed keeps refusing could use up the time of every request.
+fn spots_to_ask_about(waiting: [(Text, Break)]) -> List<SpotId> {
+  first = resume_point(waiting)
+  waiting[first..].flat_map(((_, row)) => row.spots)
+    + waiting[..first].flat_map(((_, row)) => row.spots)
+}
+
+fn resume_point(waiting: [(Text, Break)]) -> Size {
+  for at in 1..waiting.size {
+    if waiting[at - 1].1.is_answered() and not waiting[at].1.is_answered() { return at }
+  }
+
+  0
 }
 
 // A failure of the feed is a result to save and report, so it gets 200 too.
