@@ -43,7 +43,8 @@ SPEC.md leaves these open. Each is followed by what the service does today.
   Packing the day again carries on from the break where time ran out. If it keeps running out on
   spots that the feed never answers about, later breaks have to be packed one at a time.
 - An attempt isn't saved if, meanwhile, its break was edited, deleted or packed with another result.
-  Packing one break then gets 409, and packing a day shows that break as it now is.
+  Packing one break then gets 409, and packing a day shows that break as it now is. That holds even
+  if the break was put back as it had been. Another attempt that failed doesn't count.
 - A day's packing is saved in one change. If a shutdown cuts it off first, it gets 504, and nothing
   is saved or blamed on the feed.
 - A date with no breaks is an empty day, and not a 404. Past days can be edited, and are kept.

@@ -18,7 +18,9 @@ fn has_no_repeats(spots: [SpotId]) -> Bool {
 // every timecode that's shown comes straight from `packing.pack`.
 pub type Outcome = pending | packed(List<Spot>) | failed(List<Failure>)
 
-pub data Break { slot: Slot, spots: SpotList, outcome: Outcome = :pending }
+// A break gets a new `revision` whenever it's added, edited or packed. An attempt to pack it keeps
+// the revision that it began from, which is how a stale one is known.
+pub data Break { slot: Slot, spots: SpotList, outcome: Outcome = :pending, revision: Int = 0 }
   where is_for_spots(outcome, spots)
 
 // A packed break has a length for each of its own spots, in order, and for no others.
@@ -42,7 +44,7 @@ pub fn Break.is_answered(self) -> Bool {
 
 // `answers` has to have each of the break's spots.
 pub fn Break.with_answers(self, answers: Map<SpotId, Answer>) -> Break {
-  claim result.slot == @slot and result.spots == @spots
+  claim result.slot == @slot and result.spots == @spots and result.revision == @revision
 
   // The break is packed if the feed gave a length for every spot, and then with just those lengths.
   claim (result.outcome is :packed(_)) == @spots.all(id => answers.get(id) is some(:length(_)))

@@ -233,6 +233,65 @@ test "a slow attempt that fails doesn't undo a later one that worked" {
   })
 }
 
+test "an attempt isn't saved over a break that was changed and then put back as it was" {
+  is_deleted = each(false, true)
+  with_server(() => {
+    _ = put_break("news", "18:00:00;00", 3600, ["soap"])
+    slow = interrupted(
+      () => pack_break("news"),
+      () => {
+        if is_deleted {
+          _ = staff().delete("{day}/breaks/news")
+        } else {
+          _ = put_break("news", "18:00:00;00", 3600, ["tea"])
+        }
+
+        _ = put_break("news", "18:00:00;00", 3600, ["soap"])
+      },
+    )
+
+    expect slow.status() == 409 and status_of("news") == "pending"
+  })
+}
+
+test "a slow attempt that fails doesn't undo a later one that confirmed the old lengths" {
+  with_server(() => {
+    _ = put_break("news", "18:00:00;00", 3600, ["soap"])
+    _ = pack_break("news")
+    slow = interrupted(
+      () => pack_break("news"),
+      () => {
+        _ = pack_break("news")
+        Peers.bodies["soap"] = "garbage"
+      },
+    )
+
+    expect slow.status() == 409 and status_of("news") == "packed"
+  })
+}
+
+test "an attempt stands if meanwhile its break was saved unchanged, failed or packed alike" {
+  meanwhile = each(0..3)
+  with_server(() => {
+    _ = put_break("news", "18:00:00;00", 3600, ["soap"])
+    slow = interrupted(
+      () => pack_break("news"),
+      () => {
+        if meanwhile == 0 {
+          expect put_break("news", "18:00:00;00", 3600, ["soap"]).status() == 200
+        } else if meanwhile == 1 {
+          set_peer("feed", :status(503))
+          expect pack_break("news").text_at("status") == "failed"
+        } else {
+          expect pack_break("news").text_at("status") == "packed"
+        }
+      },
+    )
+
+    expect slow.status() == 200 and status_of("news") == "packed"
+  })
+}
+
 fn pack_day() -> Reply { staff().post("{day}/pack", "") }
 
 fn put_two_breaks() {

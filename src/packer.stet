@@ -33,7 +33,7 @@ fn pack_day(caller: Staff<Text>, request: Request, date: Date) -> Response {
   for at, (id, _) in waiting { log_problems(date, id, attempts[at]) }
   database.write(request, caller, (state, _) => {
     // A break that changed meanwhile isn't saved over, and the reply shows it as it is now.
-    for at, (id, seen) in waiting { _ = state.save_attempt(date, id, seen, attempts[at]) }
+    for at, (id, _) in waiting { _ = state.save_attempt(date, id, attempts[at]) }
     http.json_of(200, views.of_day(state, date))
   })
 }
@@ -60,7 +60,7 @@ fn pack_break(caller: Staff<Text>, request: Request, date: Date, id: BreakId) ->
   attempt = seen.with_answers(settings.Given<Feed>.get().measure(seen.spots))
   log_problems(date, id, attempt)
   database.write(request, caller, (state, _) => {
-    if not state.save_attempt(date, id, seen, attempt) {
+    if not state.save_attempt(date, id, attempt) {
       fail error.conflict("The break changed while it was being packed.", code: "changed")
     }
 

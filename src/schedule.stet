@@ -4,7 +4,7 @@ import json { Json }
 import time { Date }
 import server/http { Request, Response, SignedIn, Staff }
 import server/verbs { Verbs }
-import ./breaks { Break, SpotList }
+import ./breaks { SpotList }
 import ./ids { BreakId }
 import ./slot { Slot, SlotFrames }
 import ./state { database }
@@ -37,7 +37,6 @@ fn BreakBody.slot(self) -> Slot {
   Slot { start, frames: @slot_frames }
 }
 
-// An edit makes a break pending again. Sending it unchanged keeps its packing.
 fn put_break(
   caller: Staff<Text>,
   request: Request,
@@ -47,21 +46,14 @@ fn put_break(
 ) -> Response {
   slot = body.slot()
   database.write(request, caller, (state, _) => {
-    current = state.breaks.get((date, id))
-    row = Break { slot, spots: body.spots }
-    if current is some(same) and same.has_same_plan(row) {
-      return http.json_of(200, views.of_break(id, same))
-    }
-
-    state.breaks.put((date, id), row)
-    http.json_of(if current is none { 201 } else { 200 }, views.of_break(id, row))
+    status: u16 = if state.breaks.has((date, id)) { 200 } else { 201 }
+    http.json_of(status, views.of_break(id, state.save_plan(date, id, slot, body.spots)))
   })
 }
 
 fn delete_break(caller: Staff<Text>, request: Request, date: Date, id: BreakId) -> Response {
   database.write(request, caller, (state, _) => {
-    if not state.breaks.has((date, id)) { fail error.not_found() }
-    state.breaks.remove((date, id))
+    state.delete(date, id)
     http.empty(204)
   })
 }

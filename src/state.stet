@@ -1,14 +1,19 @@
 // The stored schedule, and the rules that every change to it has to pass.
+import error
 import time { Date }
 import server/saved_state { Tx }
 import server/store
-import ./breaks { Break }
+import ./breaks { Break, SpotList }
 import ./slot { Slot }
 
 const max_breaks_per_day = 500
 
 // A break's key is its date and its id.
-pub type State { pub breaks: store.Table<(Date, Text), Break> = store.Table() }
+pub type State {
+  pub readonly breaks: store.Table<(Date, Text), Break> = store.Table(),
+  last_revision: Int = 0,
+}
+
 pub State is store.Tables
 
 pub const database = saved_state.Database<State>.new()
@@ -20,15 +25,36 @@ pub fn State.breaks_on(self, date: Date) -> List<(Text, Break)> {
   rows
 }
 
-// Saves an attempt to pack `seen`, which was read before the feed was asked. Returns false, and
-// saves nothing, if the break has since been edited or deleted, or if someone else has packed it
-// with another result.
-pub fn State.save_attempt(edit self, date: Date, id: Str, seen: Break, attempt: Break) -> Bool {
+// Adds or edits a break, which makes it pending, and returns it. Saving it unchanged does nothing.
+pub fn State.save_plan(edit self, date: Date, id: Str, slot: Slot, spots: SpotList) -> Break {
+  plan = Break { slot, spots }
+  if @breaks.get((date, id)) is some(same) and same.has_same_plan(plan) { return same }
+  row = Break { ..plan, revision: @new_revision() }
+  @breaks.put((date, id), row)
+  row
+}
+
+pub fn State.delete(edit self, date: Date, id: Str) {
+  if not @breaks.has((date, id)) { fail error.not_found() }
+  @breaks.remove((date, id))
+}
+
+// Saves an attempt to pack a break, unless the break has been edited, deleted or packed since the
+// attempt began. Returns whether the break is now as the attempt says.
+pub fn State.save_attempt(edit self, date: Date, id: Str, attempt: Break) -> Bool {
   current = @breaks.get((date, id)) else return false
   if not current.has_same_plan(attempt) { return false }
-  if current.outcome is :packed(_) and current != seen and current != attempt { return false }
-  @breaks.put((date, id), attempt)
+  if current.revision != attempt.revision { return current.outcome == attempt.outcome }
+
+  // A failure keeps the revision, so that it doesn't stand in the way of an attempt that works.
+  revision = if attempt.outcome is :packed(_) { @new_revision() } else { current.revision }
+  @breaks.put((date, id), Break { ..attempt, revision })
   true
+}
+
+fn State.new_revision(edit self) -> Int {
+  @last_revision += 1
+  @last_revision
 }
 
 fn State.is_free(self, date: Date, slot: Slot, apart_from: Str) -> Bool {
@@ -42,7 +68,7 @@ fn State.is_free(self, date: Date, slot: Slot, apart_from: Str) -> Bool {
 
 pub State is saved_state.Stored {
   fn rules(before: State, after: State, edit tx: Tx) {
-    State { breaks } = after
+    State { breaks, last_revision: _ } = after
 
     within_limit = breaks.all_changes(before.breaks, ((date, _), _, _) => {
       breaks.count_under(date) <= max_breaks_per_day
