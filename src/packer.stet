@@ -29,11 +29,11 @@ fn pack_day(caller: Staff<Text>, request: Request, date: Date) -> Response {
   })
 
   answers = settings.Given<Feed>.get().measure(spots_to_ask_about(waiting))
-  attempts = waiting.map(((_, row)) => row.with_answers(answers))
-  for at, (id, _) in waiting { log_problems(date, id, attempts[at]) }
+  attempts = waiting.map(((id, row)) => (copy id, row.with_answers(answers)))
+  for (id, attempt) in attempts { log_problems(date, id, attempt) }
   database.write(request, caller, (state, _) => {
     // A break that changed meanwhile isn't saved over, and the reply shows it as it is now.
-    for at, (id, _) in waiting { _ = state.save_attempt(date, id, attempts[at]) }
+    state.save_attempts(date, attempts)
     http.json_of(200, views.of_day(state, date))
   })
 }

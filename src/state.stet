@@ -27,6 +27,14 @@ pub fn State.breaks_on(self, date: Date) -> List<(Text, Break)> {
 
 // Adds or edits a break, which makes it pending, and returns it. Saving it unchanged does nothing.
 pub fn State.save_plan(edit self, date: Date, id: Str, slot: Slot, spots: SpotList) -> Break {
+  claim result.slot == slot and result.spots == spots and @breaks.row((date, id)) == result
+  claim @breaks.differs_only_at(old @breaks, (date, id))
+  claim if have_same_plan((old @breaks).row((date, id)), result) {
+    identical(self, old self)
+  } else {
+    result.outcome == :pending and old @last_revision < result.revision <= @last_revision
+  }
+
   plan = Break { slot, spots }
   if @breaks.get((date, id)) is some(same) and same.has_same_plan(plan) { return same }
   row = Break { ..plan, revision: @new_revision() }
@@ -42,6 +50,14 @@ pub fn State.delete(edit self, date: Date, id: Str) {
 // Saves an attempt to pack a break, unless the break has been edited, deleted or packed since the
 // attempt began. Returns whether the break is now as the attempt says.
 pub fn State.save_attempt(edit self, date: Date, id: Str, attempt: Break) -> Bool {
+  // A stale attempt changes nothing. `State.rules` says when a revision is retired.
+  claim if (old self).has_retired((date, id), attempt.revision) { identical(self, old self) }
+
+  // One that's up to date is saved.
+  claim if (old self).is_up_to_date((date, id), attempt) { result }
+  claim result == @has_saved((date, id), attempt)
+  claim @breaks.differs_only_at(old @breaks, (date, id)) and keeps_plans(old self, self)
+
   current = @breaks.get((date, id)) else return false
   if not current.has_same_plan(attempt) { return false }
   if current.revision != attempt.revision { return current.outcome == attempt.outcome }
@@ -50,6 +66,21 @@ pub fn State.save_attempt(edit self, date: Date, id: Str, attempt: Break) -> Boo
   revision = if attempt.outcome is :packed(_) { @new_revision() } else { current.revision }
   @breaks.put((date, id), Break { ..attempt, revision })
   true
+}
+
+// Saves those of a day's attempts that aren't stale.
+pub fn State.save_attempts(edit self, date: Date, attempts: [(Text, Break)]) {
+  claim keeps_plans(old self, self) and ignores_stale(old self, self, date, attempts)
+  claim if have_different_ids(attempts) { saves_the_rest(old self, self, date, attempts) }
+
+  for at, (id, attempt) in attempts {
+    invariant keeps_plans(old self, self) and ignores_stale(old self, self, date, attempts[..at])
+    invariant if have_different_ids(attempts) {
+      saves_the_rest(old self, self, date, attempts[..at])
+    }
+
+    _ = @save_attempt(date, id, attempt)
+  }
 }
 
 fn State.new_revision(edit self) -> Int {
@@ -68,7 +99,7 @@ fn State.is_free(self, date: Date, slot: Slot, apart_from: Str) -> Bool {
 
 pub State is saved_state.Stored {
   fn rules(before: State, after: State, edit tx: Tx) {
-    State { breaks, last_revision: _ } = after
+    State { breaks, last_revision } = after
 
     within_limit = breaks.all_changes(before.breaks, ((date, _), _, _) => {
       breaks.count_under(date) <= max_breaks_per_day
@@ -82,5 +113,113 @@ pub State is saved_state.Stored {
     })
 
     tx.guard_rule("no two breaks overlap", no_overlap, message: "That slot overlaps another break.")
+
+    edits_unpack = breaks.all_changes(before.breaks, (_, old_row, new_row) => {
+      row = new_row else return true
+      row.outcome == :pending or (old_row?.slot == row.slot and old_row?.spots == row.spots)
+    })
+
+    kept_edits_unpack = tx.keeps_rule("a new or edited break is pending", edits_unpack)
+    proved require kept_edits_unpack
+
+    revised = breaks.all_changes(before.breaks, (_, old_row, new_row) => {
+      row = new_row else return true
+      if before.last_revision < row.revision <= last_revision { return true }
+      was = old_row else return false
+      was.revision == row.revision and was.has_same_plan(row) and row.outcome is not :packed(_)
+    })
+
+    kept_revised = tx.keeps_rule(
+      "editing or packing a break gives it a new revision",
+      revised and last_revision >= before.last_revision,
+    )
+    proved require kept_revised
+
+    if not tx.skips_proof {
+      proved require if before.has_known_revisions() {
+        after.has_known_revisions() and retires_what_changes(before, after)
+      }
+
+      proved require keeps_retired(before, after)
+    }
+  }
+}
+
+// Whether this revision has been given out, and isn't the one that the break has now.
+spec fn State.has_retired(self, key: (Date, Text), revision: Int) -> Bool {
+  revision <= @last_revision and @breaks.row(key)?.revision != revision
+}
+
+// No break has a revision that's still to be given out.
+spec fn State.has_known_revisions(self) -> Bool {
+  every key: (Date, Text) {
+    if @breaks.row(key) is some(row) { row.revision <= @last_revision }
+  }
+}
+
+pub proof fn new_state_is_valid() { claim State {}.has_known_revisions() }
+
+// Editing, deleting or packing a break retires its revision.
+spec fn retires_what_changes(before: State, after: State) -> Bool {
+  every key: (Date, Text) {
+    if before.breaks.row(key) is some(was) and not after.has_retired(key, was.revision) {
+      after.breaks.row(key) is some(now)
+        and have_same_plan(was, now)
+        and (now == was or now.outcome is not :packed(_))
+    }
+  }
+}
+
+// A revision never comes back, even if its break is put back as it was.
+spec fn keeps_retired(before: State, after: State) -> Bool {
+  every key: (Date, Text) {
+    every revision: Int {
+      if before.has_retired(key, revision) { after.has_retired(key, revision) }
+    }
+  }
+}
+
+spec fn State.is_up_to_date(self, key: (Date, Text), attempt: Break) -> Bool {
+  have_same_plan(@breaks.row(key), attempt) and @breaks.row(key)?.revision == attempt.revision
+}
+
+spec fn State.has_saved(self, key: (Date, Text), attempt: Break) -> Bool {
+  have_same_plan(@breaks.row(key), attempt) and @breaks.row(key)?.outcome == attempt.outcome
+}
+
+spec fn have_same_plan(row: Break?, other: Break) -> Bool {
+  row is some(one) and one.slot == other.slot and one.spots == other.spots
+}
+
+// No break is added, edited or deleted, and one that's packed gets a new revision.
+spec fn keeps_plans(before: State, after: State) -> Bool {
+  before.last_revision <= after.last_revision and every key: (Date, Text) {
+    was = before.breaks.row(key)
+    after.breaks.row(key) == was
+      or (after.breaks.row(key) is some(now)
+        and have_same_plan(was, now)
+        and (before.last_revision < now.revision <= after.last_revision
+          or (was?.revision == now.revision and now.outcome is not :packed(_))))
+  }
+}
+
+// A break only changes if there's an attempt for it that isn't stale.
+spec fn ignores_stale(before: State, after: State, date: Date, attempts: [(Text, Break)]) -> Bool {
+  every key: (Date, Text) {
+    after.breaks.row(key) == before.breaks.row(key) or any (id, attempt) in attempts {
+      key == (date, id) and not before.has_retired(key, attempt.revision)
+    }
+  }
+}
+
+spec fn saves_the_rest(before: State, after: State, date: Date, attempts: [(Text, Break)]) -> Bool {
+  every (id, attempt) in attempts {
+    if before.is_up_to_date((date, id), attempt) { after.has_saved((date, id), attempt) }
+  }
+}
+
+spec fn have_different_ids(rows: [(Text, Break)]) -> Bool {
+  every j in 0..rows.size {
+    every i in 0..j { rows[i].0 != rows[j].0 }
   }
 }

@@ -2,12 +2,19 @@
 
 fn march(day: Int) -> Date { Date.of(2027, 3, day) else panic("that's a date") }
 
-// Whether the rules let `row` be saved under this key.
-fn may_put(before: State, date: Date, id: Str, row: Break) -> Bool {
+fn allows(before: State, change: fn(edit State)) -> Bool {
   var after = copy before, tx = saved_state.fake_tx("ann", Moment.epoch())
-  after.breaks.put((date, id), row)
+  change(edit after)
   saved_state.run_rules(before, after, edit tx)
   tx.broken_rule is none
+}
+
+// Whether the rules let `row` be saved under this key, with a new revision.
+fn may_put(before: State, date: Date, id: Str, row: Break) -> Bool {
+  allows(before, (edit after) => {
+    revision = after.new_revision()
+    after.breaks.put((date, id), Break { ..row, revision })
+  })
 }
 
 fn empty_break(start: Int, frames: Int) -> Break {
@@ -35,4 +42,44 @@ test "no two breaks of a day overlap" {
 
   expect may_put(state, march(1), "sport", empty_break(90, 10))
   expect may_put(state, march(1), "sport", empty_break(150, 10))
+}
+
+test "a new or edited break is pending" {
+  var state = State {}
+  _ = state.save_plan(march(1), "news", Slot { start: 100, frames: 50 }, [])
+  packed = Break { ..empty_break(100, 50), outcome: :packed([]) }
+  expect may_put(state, march(1), "news", packed)
+  expect not may_put(state, march(2), "news", packed)
+  expect not may_put(state, march(1), "news", Break {
+    ..packed,
+    slot: Slot { start: 100, frames: 49 },
+  })
+
+  expect not may_put(state, march(1), "news", Break {
+    ..packed,
+    spots: ["tea"],
+    outcome: :failed([]),
+  })
+}
+
+test "editing or packing a break gives it a new revision" {
+  var state = State {}
+  first = state.save_plan(march(1), "news", Slot { start: 100, frames: 50 }, [])
+  second = state.save_plan(march(1), "news", Slot { start: 200, frames: 50 }, [])
+  key = (march(1), "news")
+  for row in [
+    first,
+    Break { ..second, revision: first.revision },
+    Break { ..second, revision: second.revision + 1 },
+    Break { ..second, spots: ["tea"] },
+    Break { ..second, outcome: :packed([]) },
+  ] {
+    expect not allows(state, (edit after) => after.breaks.put(key, row))
+  }
+
+  expect not allows(state, (edit after) => after.last_revision -= 1)
+  expect allows(state, (edit after) => after.breaks.put(key, Break {
+    ..second,
+    outcome: :failed([]),
+  }))
 }
