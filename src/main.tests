@@ -95,6 +95,7 @@ test "a break may begin where another ends, and no sooner" {
     expect put_break("sport", "18:00:59;29", 900, []).status() == 409
     expect put_break("sport", "18:01:00;02", 900, []).status() == 201
     expect put_break("news", "18:00:00;00", 1801, []).status() == 409
+    expect put_break("news", "17:59:59;29", 1801, []).status() == 200  // It's not in its own way.
   })
 }
 

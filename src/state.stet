@@ -27,16 +27,35 @@ pub fn State.breaks_on(self, date: Date) -> List<(Text, Break)> {
 
 // Adds or edits a break, which makes it pending, and returns it. Saving it unchanged does nothing.
 pub fn State.save_plan(edit self, date: Date, id: Str, slot: Slot, spots: SpotList) -> Break {
-  claim result.slot == slot and result.spots == spots and @breaks.row((date, id)) == result
+  // It's only refused if the day is full or another break is in the way.
+  spec was = (old @breaks).row((date, id))
+  claim succeeds
+    == (was?.slot == slot
+      or ((old self).has_room_for(date, id) and (old self).is_clear(date, slot, apart_from: id)))
+
   claim @breaks.differs_only_at(old @breaks, (date, id))
-  claim if have_same_plan((old @breaks).row((date, id)), result) {
+  claim if succeeds {
+    result.slot == slot and result.spots == spots and @breaks.row((date, id)) == result
+  }
+
+  claim if fails or have_same_plan(was, result) {
     identical(self, old self)
   } else {
     result.outcome == :pending and old @last_revision < result.revision <= @last_revision
   }
 
+  // allow(slow-guard): a pending break has no lengths to loop over
   plan = Break { slot, spots }
-  if @breaks.get((date, id)) is some(same) and same.has_same_plan(plan) { return same }
+  current = @breaks.get((date, id))
+  if current is some(same) and same.has_same_plan(plan) { return same }
+  if current is none and @breaks.count_under(date) >= max_breaks_per_day {
+    fail error.conflict("The day has 500 breaks.")
+  }
+
+  if current?.slot != slot and not @is_free(date, slot, apart_from: id) {
+    fail error.conflict("That slot overlaps another break.")
+  }
+
   row = Break { ..plan, revision: @new_revision() }
   @breaks.put((date, id), row)
   row
@@ -89,9 +108,14 @@ fn State.new_revision(edit self) -> Int {
 }
 
 fn State.is_free(self, date: Date, slot: Slot, apart_from: Str) -> Bool {
+  claim result == @is_clear(date, slot, apart_from)
+
   for row in @breaks.all().under(date) {
     (_, id) = row.key()
-    if id != apart_from and row.value().slot.overlaps(slot) { return false }
+    if id != apart_from and row.read(other => other.slot.overlaps(slot)) {
+      prove @breaks.row((date, id)) is some(other) and other.slot.overlaps(slot)
+      return false
+    }
   }
 
   true
@@ -101,18 +125,20 @@ pub State is saved_state.Stored {
   fn rules(before: State, after: State, edit tx: Tx) {
     State { breaks, last_revision } = after
 
-    within_limit = breaks.all_changes(before.breaks, ((date, _), _, _) => {
-      breaks.count_under(date) <= max_breaks_per_day
+    within_limit = breaks.all_changes(before.breaks, ((date, _), old_row, _) => {
+      old_row is not none or breaks.count_under(date) <= max_breaks_per_day
     })
 
-    tx.guard_rule("a day has at most 500 breaks", within_limit, message: "The day has 500 breaks.")
+    kept_within_limit = tx.keeps_rule("a day has at most 500 breaks", within_limit)
+    proved require kept_within_limit
 
     no_overlap = breaks.all_changes(before.breaks, ((date, id), old_row, new_row) => {
       row = new_row else return true
       old_row?.slot == row.slot or after.is_free(date, row.slot, apart_from: id)
     })
 
-    tx.guard_rule("no two breaks overlap", no_overlap, message: "That slot overlaps another break.")
+    kept_no_overlap = tx.keeps_rule("no two breaks overlap", no_overlap)
+    proved require kept_no_overlap
 
     edits_unpack = breaks.all_changes(before.breaks, (_, old_row, new_row) => {
       row = new_row else return true
@@ -136,6 +162,8 @@ pub State is saved_state.Stored {
     proved require kept_revised
 
     if not tx.skips_proof {
+      proved require if before.has_no_overfull_day() { after.has_no_overfull_day() }
+      proved require if before.has_no_shared_frame() { after.has_no_shared_frame() }
       proved require if before.has_known_revisions() {
         after.has_known_revisions() and retires_what_changes(before, after)
       }
@@ -143,6 +171,33 @@ pub State is saved_state.Stored {
       proved require keeps_retired(before, after)
     }
   }
+}
+
+spec fn State.has_no_overfull_day(self) -> Bool {
+  every date: Date { @breaks.count_in(:under(date)) <= 500 }
+}
+
+// No frame of a day belongs to two breaks.
+spec fn State.has_no_shared_frame(self) -> Bool {
+  every date: Date {
+    every id: Text {
+      if @breaks.row((date, id)) is some(row) { @is_clear(date, row.slot, apart_from: id) }
+    }
+  }
+}
+
+// Each of the day's other breaks ends before `slot` begins, or begins after it ends.
+spec fn State.is_clear(self, date: Date, slot: Slot, apart_from: Str) -> Bool {
+  every id: Text {
+    if id != apart_from and @breaks.row((date, id)) is some(other) {
+      other.slot.start + other.slot.frames <= slot.start
+        or slot.start + slot.frames <= other.slot.start
+    }
+  }
+}
+
+spec fn State.has_room_for(self, date: Date, id: Str) -> Bool {
+  @breaks.row((date, id)) is not none or @breaks.count_in(:under(date)) < 500
 }
 
 // Whether this revision has been given out, and isn't the one that the break has now.
@@ -157,7 +212,11 @@ spec fn State.has_known_revisions(self) -> Bool {
   }
 }
 
-pub proof fn new_state_is_valid() { claim State {}.has_known_revisions() }
+pub proof fn new_state_is_valid() {
+  claim State {}.has_no_overfull_day()
+    and State {}.has_no_shared_frame()
+    and State {}.has_known_revisions()
+}
 
 // Editing, deleting or packing a break retires its revision.
 spec fn retires_what_changes(before: State, after: State) -> Bool {

@@ -57,6 +57,9 @@ try:
         plan = {"start": start_of(number), "slot_frames": SLOT_FRAMES, "spots": spot_ids(number)}
         call("PUT", f"/breaks/{number}", plan, expected=201)
 
+    one_more = {"start": "23:00:00;00", "slot_frames": 1, "spots": []}
+    assert "The day has 500 breaks." in call("PUT", "/breaks/one-more", one_more, expected=409)
+
     assert len(json.loads(timed("pack with the feed down", "POST", "/pack"))["unpacked"]) == BREAKS
     assert timed("download with every break failed", "GET", "/playout.csv").count("feed_down") == 50_000
 
