@@ -41,6 +41,9 @@ pub fn pack(slot: Slot, spots: [Spot]) -> Packing {
       == spots.count(other => other == spot)
   }
 
+  // Spots air in the order requested, and each is placed just if it fits after the earlier ones.
+  claim spots_in(result.placed) == first_come(slot, spots)
+
   // A spot is only left out if the break would be over half a frame too long with it.
   claim every spot in result.not_fitting {
     2 * 1200 * (sourced(result.placed) + spot.source_frames) > 1001 * (2 * slot.frames + 1)
@@ -53,7 +56,10 @@ pub fn pack(slot: Slot, spots: [Spot]) -> Packing {
 
   var placed = List<Placement>(), not_fitting = List<Spot>()
   var source_total = 0, aired_total = 0
-  for spot in spots {
+  for at, spot in spots {
+    invariant spots_in(placed) == first_come(slot, spots[..at])
+    invariant source_total == first_come(slot, spots[..at]).sum(each => each.source_frames)
+
     end = nearest_broadcast_frames(source_total + spot.source_frames)
     if end > slot.frames {
       not_fitting.push(spot)
@@ -68,8 +74,59 @@ pub fn pack(slot: Slot, spots: [Spot]) -> Packing {
   Packing { placed, not_fitting }
 }
 
+// A spot never gives way to a later one: the same spots air first, whatever follows them in the
+// request.
+pub proof fn later_spots_change_nothing(slot: Slot, spots: [Spot], count: Int) {
+  require 0 <= count <= spots.size
+  claim spots_in(pack(slot, spots[..count]).placed).is_prefix_of(spots_in(pack(slot, spots).placed))
+
+  first_come_grows(slot, spots, count)
+}
+
+// Of any two spots that air, the one that airs first was asked for first.
+pub proof fn airs_in_order(slot: Slot, spots: [Spot], first: Int, second: Int) {
+  require 0 <= first < second < pack(slot, spots).placed.size
+  claim any at in 0..spots.size {
+    spots[at] == pack(slot, spots).placed[second].spot
+      and spots[..at].has(pack(slot, spots).placed[first].spot)
+  }
+
+  first_come_keeps_order(slot, spots, first, second)
+}
+
 // There are no ties to break, because 1001 is odd.
 fn nearest_broadcast_frames(source_frames: Size) -> Int { (source_frames * 1200 + 500) / 1001 }
+
+// The spots that air, if each in turn takes the room that the earlier ones left.
+spec fn first_come(slot: Slot, spots: [Spot]) -> [Spot] {
+  claim every spot in result { spots.has(spot) }
+
+  last = spots.last() else return []
+  earlier = first_come(slot, spots[..spots.size - 1])
+  total = earlier.sum(spot => spot.source_frames) + last.source_frames
+  if 2 * 30_000 * total < 25 * 1001 * (2 * slot.frames + 1) { earlier + [last] } else { earlier }
+}
+
+proof fn first_come_grows(slot: Slot, spots: [Spot], count: Int) {
+  require 0 <= count <= spots.size
+  claim first_come(slot, spots[..count]).is_prefix_of(first_come(slot, spots))
+
+  if count < spots.size { first_come_grows(slot, spots[..spots.size - 1], count) }
+}
+
+proof fn first_come_keeps_order(slot: Slot, spots: [Spot], first: Int, second: Int) {
+  require 0 <= first < second < first_come(slot, spots).size
+  claim any at in 0..spots.size {
+    spots[at] == first_come(slot, spots)[second] and spots[..at].has(first_come(slot, spots)[first])
+  }
+
+  earlier = spots[..spots.size - 1]
+  if second < first_come(slot, earlier).size {
+    first_come_keeps_order(slot, earlier, first, second)
+  }
+}
+
+spec fn spots_in(placed: [Placement]) -> [Spot] { placed.map(placement => placement.spot) }
 
 spec fn aired(placed: [Placement]) -> Int { placed.sum(placement => placement.frames) }
 
