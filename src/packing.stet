@@ -41,6 +41,13 @@ pub fn pack(slot: Slot, spots: [Spot]) -> Packing {
       == spots.count(other => other == spot)
   }
 
+  // The same goes for each id, which is all that a client sees.
+  claim every id: SpotId {
+    result.placed.count(placement => placement.spot.id == id)
+        + result.not_fitting.count(spot => spot.id == id)
+      == spots.count(spot => spot.id == id)
+  }
+
   // Spots air in the order requested, and each is placed just if it fits after the earlier ones.
   claim spots_in(result.placed) == first_come(slot, spots)
 

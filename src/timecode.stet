@@ -55,6 +55,8 @@ pub proof fn frame_has_one_label(timecode: Timecode) {
 
 pub Timecode is Shown {
   fn text(self) -> Text {
+    claim never panics
+
     "{@hours.zero_pad(2)}:{@minutes.zero_pad(2)}:{@seconds.zero_pad(2)};{@frames.zero_pad(2)}"
   }
 }
@@ -64,6 +66,15 @@ pub Timecode is FromText {
 
   // The semicolon is required, because a colon there marks a timecode that isn't drop-frame.
   fn read(text: Str) -> Timecode? {
+    claim never panics
+    claim every timecode: Timecode {
+      if text == timecode.text() { result == timecode }
+    }
+
+    prove every timecode: Timecode { spells(timecode.text(), timecode) } by {
+      text_spells(timecode)
+    }
+
     if text.size != 11 or text[2] != ':' or text[5] != ':' or text[8] != ';' { return none }
     hours = try two_digits(text, at: 0)
     minutes = try two_digits(text, at: 3)
@@ -82,3 +93,21 @@ fn two_digits(text: Str, at: Size) -> Int? {
 pub proof fn text_reads_back(timecode: Timecode) {
   claim Timecode.read(timecode.text()) == timecode
 }
+
+// Whether `text` is HH:MM:SS;FF for this timecode.
+spec fn spells(text: [u8], timecode: Timecode) -> Bool {
+  text.size == 11
+    and text[2] == ':'
+    and text[5] == ':'
+    and text[8] == ';'
+    and has_digits(text, 0, timecode.hours)
+    and has_digits(text, 3, timecode.minutes)
+    and has_digits(text, 6, timecode.seconds)
+    and has_digits(text, 9, timecode.frames)
+}
+
+spec fn has_digits(text: [u8], at: Int, number: Int) -> Bool {
+  0 <= at < text.size - 1 and text[at] == '0' + number / 10 and text[at + 1] == '0' + number % 10
+}
+
+proof fn text_spells(timecode: Timecode) { claim spells(timecode.text(), timecode) }

@@ -1,10 +1,11 @@
-// The schedule as clients see it in JSON.
+// The schedule as clients see it in JSON. Only this module can make or change a break's view, so
+// its claims cover whatever a route sends.
 import json { Json }
 import time { Date }
 import ./breaks { Break }
 import ./ids { SpotId }
 import ./ingest { Failure }
-import ./packing { Placement }
+import ./packing { Packing, Placement }
 import ./state { State }
 import ./timecode { Timecode }
 
@@ -13,16 +14,18 @@ pub data DayView is Json { date: Date, unpacked: List<Text>, breaks: List<BreakV
 
 pub type Status = pending | packed | failed
 
-pub data BreakView is Json {
-  id: Text,
-  start: Timecode,
-  slot_frames: Int,
-  spots: List<SpotId>,
-  status: Status = :pending,
-  placed: List<PlacementView> = [],
-  not_fitting: List<SpotId> = [],
-  failures: List<Failure> = [],
+pub type BreakView {
+  pub readonly id: Text,
+  pub readonly start: Timecode,
+  pub readonly slot_frames: Int,
+  pub readonly spots: List<SpotId>,
+  pub readonly status: Status = :pending,
+  pub readonly placed: List<PlacementView> = [],
+  pub readonly not_fitting: List<SpotId> = [],
+  pub readonly failures: List<Failure> = [],
 }
+
+pub BreakView is Json
 
 pub data PlacementView { spot: SpotId, start: Timecode, frames: Int, source_frames: Int }
 
@@ -33,6 +36,33 @@ pub fn of_day(state: State, date: Date) -> DayView {
 }
 
 pub fn of_break(id: Str, row: Break) -> BreakView {
+  claim result.id == id and result.spots == row.spots
+  claim result.start.frame() == row.slot.start and result.slot_frames == row.slot.frames
+
+  // Only a packed break has timecodes, and they're the ones that its packing gave.
+  claim match row.outcome {
+    :packed(spots) => result.status == :packed
+      and result.failures == []
+      and result.shows(packing.pack(row.slot, spots))
+    :failed(failures) => result.status == :failed
+      and result.failures == failures
+      and result.placed == []
+      and result.not_fitting == []
+    :pending => result.status == :pending
+      and result.failures == []
+      and result.placed == []
+      and result.not_fitting == []
+  }
+
+  // A packed break has each requested spot exactly once, and no other.
+  claim if result.status == :packed {
+    every spot: SpotId {
+      result.placed.count(placed => placed.spot == spot)
+          + result.not_fitting.count(other => other == spot)
+        == if row.spots.has(spot) { 1 } else { 0 }
+    }
+  }
+
   var view = BreakView {
     id,
     start: Timecode.at(row.slot.start),
@@ -64,4 +94,21 @@ fn of_placement(placement: Placement) -> PlacementView {
     frames: placement.frames,
     source_frames: placement.spot.source_frames,
   }
+}
+
+pub spec fn BreakView.shows(self, packed: Packing) -> Bool {
+  @not_fitting == packed.not_fitting.map(spot => spot.id)
+    and @placed.size == packed.placed.size
+    and every at, placement in packed.placed {
+      @placed[at].spot == placement.spot.id
+        and @placed[at].start.frame() == placement.start
+        and @placed[at].frames == placement.frames
+        and @placed[at].source_frames == placement.spot.source_frames
+    }
+}
+
+// A client that reads the JSON gets just what the view holds.
+pub proof fn json_reads_back(day: DayView, view: BreakView) {
+  claim json.try_decode<BreakView>(json.encode(view)) == view
+  claim json.try_decode<DayView>(json.encode(day)) == day
 }
