@@ -19,10 +19,14 @@ pub fn add_routes(edit router: http.Router<Text>) {
 }
 
 fn show_day(_: SignedIn<Text>, request: Request, date: Date) -> DayView {
+  claim if succeeds { views.of_day(_, date) returned result }
+
   database.read(request, state => views.of_day(state, date))
 }
 
 fn show_break(_: SignedIn<Text>, request: Request, date: Date, id: BreakId) -> BreakView {
+  claim if succeeds { views.of_break(id, _) returned result }
+
   database.read(request, state => views.of_break(id, error.found(state.breaks.get((date, id)))))
 }
 

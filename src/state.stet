@@ -20,8 +20,33 @@ pub const database = saved_state.Database<State>.new()
 
 // A day's breaks with their ids, in airing order.
 pub fn State.breaks_on(self, date: Date) -> List<(Text, Break)> {
-  var rows = @breaks.all().under(date).map(row => (copy row.key().1, row.value()))
+  claim every (id, row) in result { @breaks.row((date, id)) == row }
+  claim result.all_distinct(listed => listed.0)
+  claim every id: Text {
+    if @breaks.row((date, id)) is not none {
+      any listed in result { listed.0 == id }
+    }
+  }
+
+  claim every at in 1..result.size { result[at - 1].1.slot.start <= result[at].1.slot.start }
+
+  var rows = List<(Text, Break)>()
+  for row in @breaks.all().under(date) {
+    invariant every listed in rows { @breaks.row((date, listed.0)) == listed.1 }
+    invariant rows.all_distinct(listed => listed.0)
+    invariant every listed in rows { _rest.rows_left().get((date, listed.0)) is none }
+    invariant every id: Text {
+      if @breaks.row((date, id)) is not none and _rest.rows_left().get((date, id)) is none {
+        any listed in rows { listed.0 == id }
+      }
+    }
+
+    rows.push((copy row.key().1, row.value()))
+  }
+
+  spec unsorted = rows
   rows.sort_by(((_, row)) => row.slot.start)
+  proof permutation_distinct(unsorted, rows, listed => listed.0)
   rows
 }
 
@@ -90,11 +115,11 @@ pub fn State.save_attempt(edit self, date: Date, id: Str, attempt: Break) -> Boo
 // Saves those of a day's attempts that aren't stale.
 pub fn State.save_attempts(edit self, date: Date, attempts: [(Text, Break)]) {
   claim keeps_plans(old self, self) and ignores_stale(old self, self, date, attempts)
-  claim if have_different_ids(attempts) { saves_the_rest(old self, self, date, attempts) }
+  claim if attempts.all_distinct(each => each.0) { saves_the_rest(old self, self, date, attempts) }
 
   for at, (id, attempt) in attempts {
     invariant keeps_plans(old self, self) and ignores_stale(old self, self, date, attempts[..at])
-    invariant if have_different_ids(attempts) {
+    invariant if attempts.all_distinct(each => each.0) {
       saves_the_rest(old self, self, date, attempts[..at])
     }
 
@@ -274,11 +299,5 @@ spec fn ignores_stale(before: State, after: State, date: Date, attempts: [(Text,
 spec fn saves_the_rest(before: State, after: State, date: Date, attempts: [(Text, Break)]) -> Bool {
   every (id, attempt) in attempts {
     if before.is_up_to_date((date, id), attempt) { after.has_saved((date, id), attempt) }
-  }
-}
-
-spec fn have_different_ids(rows: [(Text, Break)]) -> Bool {
-  every j in 0..rows.size {
-    every i in 0..j { rows[i].0 != rows[j].0 }
   }
 }

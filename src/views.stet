@@ -1,5 +1,5 @@
-// The schedule as clients see it in JSON. Only this module can make or change a break's view, so
-// its claims cover whatever a route sends.
+// The schedule as clients see it in JSON. Only this module can make or change a view, so its claims
+// cover whatever a route sends.
 import json { Json }
 import time { Date }
 import ./breaks { Break }
@@ -10,7 +10,13 @@ import ./state { State }
 import ./timecode { Timecode }
 
 // `unpacked` has the ids of the breaks that are pending or have failed.
-pub data DayView is Json { date: Date, unpacked: List<Text>, breaks: List<BreakView> }
+pub type DayView {
+  pub readonly date: Date,
+  pub readonly unpacked: List<Text>,
+  pub readonly breaks: List<BreakView>,
+}
+
+pub DayView is Json
 
 pub type Status = pending | packed | failed
 
@@ -30,6 +36,28 @@ pub BreakView is Json
 pub data PlacementView { spot: SpotId, start: Timecode, frames: Int, source_frames: Int }
 
 pub fn of_day(state: State, date: Date) -> DayView {
+  // It has each of the day's breaks once, in airing order, and no others.
+  claim result.date == date
+  claim result.breaks.all_distinct(view => view.id)
+  claim every id: Text {
+    if state.breaks.row((date, id)) is not none {
+      any view in result.breaks { view.id == id }
+    }
+  }
+
+  claim every view in result.breaks {
+    state.breaks.row((date, view.id)) is some(row) and view == of_break(view.id, row)
+  }
+
+  claim every at in 1..result.breaks.size {
+    result.breaks[at - 1].start.frame() <= result.breaks[at].start.frame()
+  }
+
+  claim every id: Text {
+    result.unpacked.has(id)
+      == (state.breaks.row((date, id)) is some(row) and row.outcome is not :packed(_))
+  }
+
   breaks = state.breaks_on(date).map(((id, row)) => of_break(id, row))
   unpacked = breaks.filter(view => view.status != :packed).map(view => view.id)
   DayView { date, unpacked, breaks }
