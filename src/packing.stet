@@ -42,7 +42,7 @@ pub fn pack(slot: Slot, spots: [Spot]) -> Packing {
   }
 
   // The same goes for each id, which is all that a client sees.
-  claim every id: SpotId {
+  claim every id: Text {
     result.placed.count(placement => placement.spot.id == id)
         + result.not_fitting.count(spot => spot.id == id)
       == spots.count(spot => spot.id == id)

@@ -5,36 +5,146 @@ import time { Date }
 import server/http { Request, Response, SignedIn }
 import server/sheets
 import server/verbs { Verbs }
+import ./breaks { Break }
+import ./packing
 import ./state { database }
-import ./views { BreakView }
+import ./timecode { Timecode }
+import ./views { BreakView, DayView, PlacementView }
 
 pub fn add_routes(edit router: http.Router<Text>) {
   router.read("GET /days/:date/playout.csv", download)
 }
 
 fn download(_: SignedIn<Text>, request: Request, date: Date) -> Response {
+  claim if succeeds { sheets.download returned result }
+  claim before sheets.download(_, sheet) {
+    any views.of_day(_, _) returned day { day.date == date and holds(sheet, table_of(day.breaks)) }
+  }
+
   database.read(request, state => {
-    // Playout needs each cell exactly as it is, and no id can be a spreadsheet's formula.
-    var sheet = csv.Writer.for_programs(',')
-    sheet.write_row(["break", "spot", "status", "start", "frames", "problem"])
-    for view in views.of_day(state, date).breaks { write_break(edit sheet, view) }
-    sheets.download("playout-{date}.csv", sheet)
+    sheets.download("playout-{date}.csv", sheet_of(views.of_day(state, date)))
   })
 }
 
-fn write_break(edit sheet: csv.Writer, view: BreakView) {
-  match view.status {
-    :packed => {
-      for placed in view.placed {
-        sheet.write_row([view.id, placed.spot, "placed", "{placed.start}", "{placed.frames}", ""])
-      }
+type Row = List<Text>
 
-      for spot in view.not_fitting { sheet.write_row([view.id, spot, "not_fitting", "", "", ""]) }
+const header: Row = ["break", "spot", "status", "start", "frames", "problem"]
+
+fn sheet_of(day: DayView) -> csv.Writer {
+  claim holds(result, table_of(day.breaks))
+
+  // Playout needs each cell exactly as it is, and no id can be a spreadsheet's formula.
+  var sheet = csv.Writer.for_programs(',')
+  write_rows(edit sheet, [header], written: proof_only([]))
+  for at, view in day.breaks {
+    invariant holds(sheet, table_of(day.breaks[..at]))
+
+    write_rows(edit sheet, rows_of(view), written: proof_only(table_of(day.breaks[..at])))
+  }
+
+  sheet
+}
+
+fn write_rows(edit sheet: csv.Writer, rows: [Row], written: ProofOnly<List<Row>>) {
+  proved require holds(sheet, written) and every row in rows { row.size > 0 }
+  claim holds(sheet, written + rows)
+
+  for at, row in rows {
+    invariant holds(sheet, written + rows[..at])
+
+    spec before = sheet.pending_text()
+    sheet.write_row(row)
+    proof csv.written_table_grows(
+      sheet.pending_text(),
+      before,
+      written + rows,
+      written.size + at,
+      sheet,
+    )
+  }
+}
+
+fn rows_of(view: BreakView) -> List<Row> {
+  claim every row in result { row.size == 6 and row[0] == view.id }
+  claim every spot: Text {
+    result.count(row => row[1] == spot)
+      == if view.status == :packed {
+        view.placed.count(placed => placed.spot == spot)
+          + view.not_fitting.count(other => other == spot)
+      } else {
+        view.spots.count(other => other == spot)
+      }
+  }
+
+  claim every at, row in result {
+    if view.status != :packed {
+      is_idle(row, view.status.name)
+    } else if view.placed.get(at) is some(placed) {
+      row[1] == placed.spot and airs(row, placed.start.frame(), placed.frames)
+    } else {
+      is_idle(row, "not_fitting")
     }
-    :pending | :failed => for spot in view.spots {
+  }
+
+  match view.status {
+    :packed => view.placed.map(placed => airing_row(view.id, placed))
+      + view.not_fitting.map(spot => idle_row(view.id, spot, "not_fitting", ""))
+    :pending | :failed => view.spots.map(spot => {
       failure = view.failures.first_where(failure => failure.spot == spot)
-      problem = failure?.problem.name else ""
-      sheet.write_row([view.id, spot, view.status.name, "", "", problem])
+      idle_row(view.id, spot, view.status.name, failure?.problem.name else "")
+    })
+  }
+}
+
+fn airing_row(id: Str, placed: PlacementView) -> Row {
+  claim result.size == 6 and result[0] == id and result[1] == placed.spot
+  claim airs(result, placed.start.frame(), placed.frames)
+
+  [id, placed.spot, "placed", "{placed.start}", "{placed.frames}", ""]
+}
+
+fn idle_row(id: Str, spot: Str, status: Str, problem: Str) -> Row {
+  [id, spot, status, "", "", problem]
+}
+
+spec fn table_of(breaks: [BreakView]) -> [Row] { [header] + breaks.flat_map(view => rows_of(view)) }
+
+// Whether the sheet's text reads back as just these rows.
+spec fn holds(sheet: csv.Writer, table: [Row]) -> Bool {
+  not sheet.escapes_formulas()
+    and sheet.separator_byte() == ','
+    and csv.is_written_table(sheet.pending_text(), table, ',', false)
+}
+
+// Whether a playout system would air this row from `start`, for this many frames.
+spec fn airs(row: Row, start: Int, frames: Int) -> Bool {
+  row.size == 6
+    and row[2] == "placed"
+    and Timecode.read(row[3])?.frame() == start
+    and row[4].to_int() == frames
+}
+
+spec fn is_idle(row: Row, status: Str) -> Bool {
+  row.size == 6 and row[2] == status and row[3] == "" and row[4] == ""
+}
+
+// A stored break has exactly one row for each requested spot, and no others.
+pub proof fn lists_each_spot_once(id: Str, stored: Break, spot: Text) {
+  claim rows_of(views.of_break(id, stored)).count(row => row[1] == spot)
+    == if stored.spots.any(other => other == spot) { 1 } else { 0 }
+}
+
+// Its first rows air just as it was packed, and no other row has a timecode.
+pub proof fn airs_as_packed(id: Str, stored: Break) {
+  claim every at, row in rows_of(views.of_break(id, stored)) {
+    match stored.outcome {
+      :packed(spots) => if packing.pack(stored.slot, spots).placed.get(at) is some(placement) {
+        row[1] == placement.spot.id and airs(row, placement.start, placement.frames)
+      } else {
+        is_idle(row, "not_fitting")
+      }
+      :failed(_) => is_idle(row, "failed")
+      :pending => is_idle(row, "pending")
     }
   }
 }

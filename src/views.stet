@@ -84,10 +84,10 @@ pub fn of_break(id: Str, row: Break) -> BreakView {
 
   // A packed break has each requested spot exactly once, and no other.
   claim if result.status == :packed {
-    every spot: SpotId {
+    every spot: Text {
       result.placed.count(placed => placed.spot == spot)
           + result.not_fitting.count(other => other == spot)
-        == if row.spots.has(spot) { 1 } else { 0 }
+        == if row.spots.any(other => other == spot) { 1 } else { 0 }
     }
   }
 
