@@ -30,6 +30,14 @@ pub fn Feed.from_settings() -> Feed {
 // Returns an answer for each spot, and asks just once about one that's listed twice. Spots are
 // asked about in order, and those that are left when time runs out are `:timed_out`.
 pub fn Feed.measure(self, spots: [SpotId]) -> Map<SpotId, Answer> {
+  claim if succeeds {
+    every spot in spots { result.has(spot) }
+  }
+
+  claim if succeeds {
+    every spot, answer in result { Feed.ask(_, spot) returned answer }
+  }
+
   distinct = Set.of(spots).keys()
   answers = tasks.limit_waits(time_for_all_spots, () => {
     tasks.map(distinct, max_tasks: calls_at_once, spot => (copy spot, @ask(spot)))
@@ -44,10 +52,23 @@ pub fn Feed.measure(self, spots: [SpotId]) -> Map<SpotId, Answer> {
 }
 
 fn Feed.ask(self, spot: SpotId) -> Answer {
+  claim any web.Client.send(_, _, _) returned sent { interpret(spot, sent) returned result }
+
   interpret(spot, @api.send("/spots/{spot}", web.Request { max_body: 65_536 }))
 }
 
 fn interpret(spot: SpotId, sent: web.SendResult) -> Answer {
+  // No length is guessed: there's one just when a whole 200 gives it.
+  claim every frames: SourceFrames {
+    (result == :length(frames))
+      == (sent is :response(response)
+        and response.status == 200
+        and json.decode<LengthBody>(response.body) returns parsed
+        and parsed.frames == frames)
+  }
+
+  claim if result is :failed(failure) { failure.spot == spot }
+
   // Any status but 200 settles it, whatever became of the body.
   if sent.status() is some(status) and status != 200 {
     return failed(spot, if status == 404 { :unknown_spot } else { :feed_down }, "status {status}")

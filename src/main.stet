@@ -18,6 +18,9 @@ import ./state { database }
 const staff_role = 1
 
 fn add_routes(edit router: http.Router<Text>) {
+  // Only staff can change anything.
+  claim before http.Router.adds(_, route, _) { route.entry is :staff or not route.writes }
+
   schedule.add_routes(edit router)
   packer.add_routes(edit router)
   playout.add_routes(edit router)

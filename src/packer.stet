@@ -9,7 +9,7 @@ import ./breaks { Break }
 import ./ids { BreakId, SpotId }
 import ./ingest { Feed }
 import ./packing
-import ./state { database }
+import ./state { State, database }
 import ./views
 
 pub fn add_routes(edit router: http.Router<Text>) {
@@ -24,6 +24,13 @@ pub fn add_routes(edit router: http.Router<Text>) {
 // Breaks that are already packed are left alone. So this can be repeated until the day is whole,
 // and an outage of the feed can't cost the day what it has.
 fn pack_day(caller: Staff<Text>, request: Request, date: Date) -> Response {
+  // All that's saved comes from the feed's answers to this request.
+  claim before State.save_attempts(_, _, saved) {
+    any Feed.measure(_, _) returned answers {
+      every (_, attempt) in saved { Break.with_answers(_, answers) returned attempt }
+    }
+  }
+
   waiting = database.read(request, state => {
     state.breaks_on(date).filter(((_, row)) => row.outcome is not :packed(_))
   })
@@ -56,6 +63,10 @@ fn resume_point(waiting: [(Text, Break)]) -> Size {
 
 // A failure of the feed is a result to save and report, so it gets 200 too.
 fn pack_break(caller: Staff<Text>, request: Request, date: Date, id: BreakId) -> Response {
+  claim before State.save_attempt(_, _, _, saved) {
+    any Feed.measure(_, _) returned answers { Break.with_answers(_, answers) returned saved }
+  }
+
   seen = error.found(database.read(request, state => state.breaks.get((date, id))))
   attempt = seen.with_answers(settings.Given<Feed>.get().measure(seen.spots))
   log_problems(date, id, attempt)

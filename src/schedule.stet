@@ -7,7 +7,7 @@ import server/verbs { Verbs }
 import ./breaks { SpotList }
 import ./ids { BreakId }
 import ./slot { Slot, SlotFrames }
-import ./state { database }
+import ./state { State, database }
 import ./timecode { Timecode, frames_per_day }
 import ./views { BreakView, DayView }
 
@@ -48,6 +48,15 @@ fn put_break(
   id: BreakId,
   body: BreakBody,
 ) -> Response {
+  // What's saved is what was sent.
+  claim before State.save_plan(_, saved_date, saved_id, saved_slot, spots) {
+    saved_date == date
+      and saved_id == id
+      and spots == body.spots
+      and saved_slot.start == body.start.frame()
+      and saved_slot.frames == body.slot_frames
+  }
+
   slot = body.slot()
   database.write(request, caller, (state, _) => {
     status: u16 = if state.breaks.has((date, id)) { 200 } else { 201 }
