@@ -50,6 +50,7 @@ fn write_rows(edit sheet: csv.Writer, rows: [Row], written: ProofOnly<List<Row>>
   claim holds(sheet, written + rows)
 
   for at, row in rows {
+    // The text so far reads back as the rows so far, and the lemma below adds one more.
     invariant holds(sheet, written + rows[..at])
 
     spec before = sheet.pending_text()

@@ -119,6 +119,8 @@ pub fn State.save_attempts(edit self, date: Date, attempts: [(Text, Break)]) {
 
   for at, (id, attempt) in attempts {
     invariant keeps_plans(old self, self) and ignores_stale(old self, self, date, attempts[..at])
+
+    // Each attempt is for another break, so none undoes an earlier one or makes a later one stale.
     invariant if attempts.all_distinct(each => each.0) {
       saves_the_rest(old self, self, date, attempts[..at])
     }
@@ -173,6 +175,7 @@ pub State is saved_state.Stored {
     kept_edits_unpack = tx.keeps_rule("a new or edited break is pending", edits_unpack)
     proved require kept_edits_unpack
 
+    // A row needs a new revision or the one that it has, so a stale copy can't be put back.
     revised = breaks.all_changes(before.breaks, (_, old_row, new_row) => {
       row = new_row else return true
       if before.last_revision < row.revision <= last_revision { return true }
@@ -186,6 +189,7 @@ pub State is saved_state.Stored {
     )
     proved require kept_revised
 
+    // These never run. They say what the rules above add up to, for every change.
     if not tx.skips_proof {
       proved require if before.has_no_overfull_day() { after.has_no_overfull_day() }
       proved require if before.has_no_shared_frame() { after.has_no_shared_frame() }
@@ -296,6 +300,7 @@ spec fn ignores_stale(before: State, after: State, date: Date, attempts: [(Text,
   }
 }
 
+// Every attempt that's up to date is saved.
 spec fn saves_the_rest(before: State, after: State, date: Date, attempts: [(Text, Break)]) -> Bool {
   every (id, attempt) in attempts {
     if before.is_up_to_date((date, id), attempt) { after.has_saved((date, id), attempt) }
