@@ -5,7 +5,7 @@ import server/access_test { Customer }
 import server/request_search
 import server/scenarios {
   FakeResponse, PeerRequest, Peers, Reply, TestClient, anonymous, as_user, checkpoint, kill,
-  peer_address, set_peer, start, wait,
+  peer_address, run_command, set_peer, start, wait,
 }
 
 // The ingest feed on a good day: what it sends for each spot that it knows.
@@ -448,6 +448,35 @@ test "the playout list has every requested spot once, and timecodes only for tho
       "film,soap,failed,,,",
       "film,garbled,failed,,,malformed_length",
     ]
+  })
+}
+
+test "a list that's downloaded while its day is packed has all of the packing or none" {
+  with_server(() => {
+    put_two_breaks()
+    download = "{day}/playout.csv"
+    unpacked = playout_client().get(download).body
+    (_, during) = simulate(only: [], () => {
+      tasks.all(() => pack_day(), () => List.filled_by(4, _ => playout_client().get(download).body))
+    })
+
+    packed = playout_client().get(download).body
+    expect packed.count(",placed,") == 4 and unpacked.count(",pending,") == 4
+    expect during.all(list => list == unpacked or list == packed)
+  })
+}
+
+test "the server won't start if a playout client has a staff token" {
+  settings: [Str] = [
+    "STAFF_TOKENS=ann:{staff_token}",
+    "PLAYOUT_TOKENS=desk:{staff_token}",
+    "INGEST_URL={peer_address("feed")}",
+  ]
+
+  scenarios.run(main, autostart: false, settings: settings, () => {
+    since = checkpoint()
+    expect run_command("").exit_code == 2
+    expect has_line(since.log_lines(), ["PLAYOUT_TOKENS", "in STAFF_TOKENS too"])
   })
 }
 

@@ -77,6 +77,7 @@ test "editing or packing a break gives it a new revision" {
     expect not allows(state, (edit after) => after.breaks.put(key, row))
   }
 
+  expect not allows(state, (edit after) => after.breaks.put((march(2), "news"), second))
   expect not allows(state, (edit after) => after.last_revision -= 1)
   expect allows(state, (edit after) => after.breaks.put(key, Break {
     ..second,
