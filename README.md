@@ -55,22 +55,57 @@ A break's `status` is `pending`, `packed` or `failed`. A packed one lists its sp
 check `status` or `unpacked`. Failures and spots that don't fit are also logged.
 
 ## What's proved, and what isn't
-Proved, for any slot and any lengths:
+The proofs take the word of Stet's libraries, such as the store, and suppose that memory and time
+don't run out.
+
+**Packing and timecodes.** Proved, for any slot and any lengths:
 - After every spot, the frames aired are within half a frame of the exact total, and no spot gains
   or loses a whole frame.
 - Spots run back to back from the slot's start, and never past its end.
-- Each spot is either placed or listed as not fitting, as often as it was asked for, and is only
-  left out if it wouldn't fit.
+- Spots air in the order requested. Each is placed just if it fits after the earlier ones, so it
+  never gives way to a later one. The rest are listed as not fitting.
 - No timecode has a dropped label. Every frame of the day converts to a timecode and back, and
   every timecode reads back from its text.
-- Given the feed's answers, a break is packed just when each spot has a length, and with those
-  lengths. Otherwise every failure is listed.
 
-Checked at run time: breaks don't overlap, a slot ends by midnight, no break lists a spot twice, and
-a packed break's stored lengths are for its own spots.
+That labels follow the standard count is only tested, on every frame of a day.
 
-Only tested:
-- That spots air in the order requested, and that labels follow the standard count all day.
-- Reading the feed's replies, writing a packing as JSON and CSV, the log, and who may do what.
-- That a crash, a shutdown or an edit during packing leaves nothing stale or half saved.
+**What's sent.** Proved, from the stored breaks to the JSON and the CSV text:
+- A day has each of its breaks once, in airing order, and `unpacked` has just those that aren't
+  packed.
+- A packed break has each requested spot exactly once, as placed or not fitting, and no other. A
+  placed spot has the start and the frames that the packing gave it.
+- In a pending or failed break, no spot has a timecode. The playout list still has one row for each.
+- A day's and a break's JSON reads back as what was written, and so does the playout list.
+
+That a route looks up the break in its path, and that the text reaches the client, are only tested.
+So are the list's `problem` column and the replies to saving and packing.
+
+**The schedule.** Proved for every route, including any that's added later:
+- No frame belongs to two breaks, and no day has over 500.
+- A new or edited break is pending.
+- Editing, deleting or packing a break retires its revision for good.
+- A route that writes needs staff. Which tokens count as staff is only tested.
+
+Also proved:
+- An attempt to pack a retired revision changes nothing, and one that's up to date is saved. That an
+  attempt has the revision from before the feed was asked is only tested.
+- A `PUT` saves the slot and the spots that were sent. A valid slot is only in conflict if the day is
+  full or another break is in the way.
+
+**The feed.** Proved:
+- A spot has a length just when its call gets a whole 200 whose JSON gives one.
+- A break is packed just when each spot has a length, and with those lengths. Otherwise every failure
+  is listed.
+- The two packing routes only save what they made from that request's answers.
+
+Only tested: the address that's called, which `problem` a failure gets, the time limits, and carrying
+on when time has run out. A script tries the limits on the built server, with a real slow feed.
+
+**Checked at run time:** a slot ends by midnight, no break lists a spot twice, and a packed break's
+stored lengths are for its own spots. The proofs above rely on those.
+
+**Also only tested:**
+- That a crash or a shutdown during packing leaves nothing half saved, and that a download never has
+  half of a packing.
+- The log.
 - The largest day, of 500 breaks with 100 spots each. It packs in about 2 s from a local feed.
