@@ -87,19 +87,20 @@ So are the list's `problem` column and the replies to saving and packing.
 - A route that writes needs staff. Which tokens count as staff is only tested.
 
 Also proved:
-- An attempt to pack a retired revision changes nothing, and one that's up to date is saved. That an
-  attempt has the revision from before the feed was asked is only tested.
-- A `PUT` saves the slot and the spots that were sent. A valid slot is only in conflict if the day is
+- An attempt to pack a retired revision changes nothing, so it's never saved over an edit. One
+  that's up to date is saved. That an attempt has the revision from before the feed was asked is
+  only tested.
+- What a `PUT` saves is the slot and the spots that were sent. It's only in conflict if the day is
   full or another break is in the way.
 
 **The feed.** Proved:
 - A spot has a length just when its call gets a whole 200 whose JSON gives one.
-- A break is packed just when each spot has a length, and with those lengths. Otherwise every failure
-  is listed.
+- A break is packed just when each spot has a length, and with those lengths. Otherwise every
+  failure is listed.
 - The two packing routes only save what they made from that request's answers.
 
-Only tested: the address that's called, which `problem` a failure gets, the time limits, and carrying
-on when time has run out. A script tries the limits on the built server, with a real slow feed.
+Only tested: the address that's called, which `problem` a failure gets, the time limits, and
+carrying on when time has run out. A script tries the limits on the built server, with a slow feed.
 
 **Checked at run time:** a slot ends by midnight, no break lists a spot twice, and a packed break's
 stored lengths are for its own spots. The proofs above rely on those.
