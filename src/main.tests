@@ -181,6 +181,16 @@ test "packing again uses what the feed says now, and never an earlier length" {
   })
 }
 
+test "a full break is packed from a feed that takes 4.5 s over each spot" {
+  with_server(() => {
+    spots = List.filled_by(100, i => "spot-{i}")
+    for spot in spots { Peers.bodies[spot] = `{"frames":25}` }
+    _ = put_break("news", "18:00:00;00", 3600, spots)
+    set_peer("feed", :slow(4500ms))
+    expect pack_break("news").text_at("status") == "packed"
+  })
+}
+
 test "an edit unpacks a break, but sending it unchanged doesn't" {
   with_server(() => {
     _ = put_break("news", "18:00:00;00", 3600, ["soap"])
