@@ -191,6 +191,22 @@ test "a full break is packed from a feed that takes 4.5 s over each spot" {
   })
 }
 
+type BreakSize = Int where 0 <= it <= 100
+type TimelyMs = Int where 0 <= it <= 4990
+
+test "any break is packed if the feed answers about each spot in time" (
+  size: BreakSize,
+  delay_ms: TimelyMs,
+) {
+  with_server(() => {
+    set_peer("feed", :slow(Duration.from_ms(each(Int(delay_ms), 4990))))
+    spots = List.filled_by(size, i => "spot-{i}")
+    for spot in spots { Peers.bodies[spot] = `{"frames":25}` }
+    _ = put_break("news", "18:00:00;00", 3600, spots)
+    expect pack_break("news").int_at("placed.size") == size
+  })
+}
+
 test "an edit unpacks a break, but sending it unchanged doesn't" {
   with_server(() => {
     _ = put_break("news", "18:00:00;00", 3600, ["soap"])
