@@ -39,7 +39,7 @@ SPEC.md leaves these open. Each is followed by what the service does today.
 - A length is a JSON whole number from 1 to 2,160,000 (a day), in a 200 of at most 64 KiB. Other
   fields are ignored. A 404 is `unknown_spot`, and any other status is `feed_down`.
 - A request asks the feed once about each spot, 16 at a time, and doesn't retry. A spot gets 5 s and
-  all of them 30 s. Those that are left are `timed_out`, and so is a 200 whose body comes too late.
+  all of them 40 s. Those that are left are `timed_out`, and so is a 200 whose body comes too late.
   Packing the day again carries on from the break where time ran out. If it keeps running out on
   spots that the feed never answers about, later breaks have to be packed one at a time.
 - An attempt isn't saved if, meanwhile, its break was edited, deleted or packed with another result.

@@ -8,8 +8,10 @@ import ./ids { SpotId }
 import ./packing { SourceFrames }
 
 const time_per_spot = 5s
-const time_for_all_spots = 30s
 const calls_at_once = 16
+
+// This has to cover a full break at the feed's slowest, which is seven rounds of calls, or 35 s.
+const time_for_all_spots = 40s
 
 pub type Feed { api: web.Client }
 

@@ -1,5 +1,5 @@
 #!/usr/bin/env python3
-"""Packs a day through the built server, from a healthy feed that's too slow to finish in 30 s. Real
+"""Packs a day through the built server, from a healthy feed that's too slow to finish in 40 s. Real
 timers and sockets end a late call in ways that the simulated ones don't."""
 import collections
 import json
@@ -7,7 +7,7 @@ import time
 
 from harness import call, length_reply, start_feed, start_server
 
-BREAKS, SPOTS_PER_BREAK = 50, 6
+BREAKS, SPOTS_PER_BREAK = 60, 6
 STALLED = {"no-reply": b"", "half-headers": length_reply(750)[:25], "half-body": length_reply(750)[:-3]}
 delay = 2
 
