@@ -8,7 +8,8 @@ import server/scenarios {
   peer_address, run_command, set_peer, start, wait,
 }
 
-// The ingest feed on a good day: what it sends for each spot that it knows.
+// The ingest feed on a good day: what it sends for each spot that it knows. It doesn't answer in
+// time about a spot whose id begins with "hung".
 shared type FakeFeed {
   bodies: Map<Text, Text> = Map.of_pairs([
     ("soap", `{"frames":750}`),
@@ -21,6 +22,7 @@ shared type FakeFeed {
 FakeFeed is Peers {
   fn respond(edit self, request: PeerRequest) -> FakeResponse {
     ["GET", "spots", spot] = request.route else panic("the feed has no such route")
+    if spot.starts_with("hung") { return FakeResponse { delay_ms: 60_000 } }
     FakeResponse { body: @bodies.get(spot) else return FakeResponse { status: 404 } }
   }
 }
@@ -383,6 +385,48 @@ test "breaks that the feed keeps refusing don't use up the time of those after t
     }
 
     expect pack_day().json_at("unpacked") == `["at-10","at-11","at-12","at-13"]`
+  })
+}
+
+// Ids that no other break has. The feed doesn't know them.
+fn own_spots(prefix: Str, count: Int) -> List<Text> { List.filled_by(count, i => "{prefix}-{i}") }
+
+// Adds a break that the feed has a length for after the others, and packs the day `requests` times.
+fn is_last_break_packed(requests: Int) -> Bool {
+  _ = put_break("news", "18:00:00;00", 3600, ["soap"])
+  set_peer("feed", :slow(4s))
+  for _ in 0..requests { expect pack_day().status() == 200 }
+  status_of("news") == "packed"
+}
+
+test "spots that the feed never answers about don't use up the time of later breaks" {
+  with_server(() => {
+    for hour in 10..12 {
+      _ = put_break("at-{hour}", "{hour}:00:00;00", 3600, own_spots("hung-{hour}", 100))
+    }
+
+    expect is_last_break_packed(requests: 3)
+  })
+}
+
+test "one hung spot that every early break has doesn't hold up a later break" {
+  with_server(() => {
+    for hour in 10..12 {
+      _ = put_break("at-{hour}", "{hour}:00:00;00", 3600, ["hung"] + own_spots("x-{hour}", 99))
+    }
+
+    expect is_last_break_packed(requests: 3)
+  })
+}
+
+test "an early break that shares its spot with the others doesn't send packing back" {
+  with_server(() => {
+    _ = put_break("dawn", "05:00:00;00", 3600, ["lost"])
+    for hour in 10..14 {
+      _ = put_break("at-{hour}", "{hour}:00:00;00", 3600, ["lost"] + own_spots("x-{hour}", 99))
+    }
+
+    expect is_last_break_packed(requests: 6)
   })
 }
 
