@@ -430,6 +430,36 @@ test "an early break that shares its spot with the others doesn't send packing b
   })
 }
 
+type SpotKind = good | unknown | hung
+
+// A break has one spot that others may have too, and if it's full, 99 of its own.
+data BreakMix { common: SpotKind, own: SpotKind, is_full: Bool }
+type DayMix = List<BreakMix> where it.size <= 5
+
+fn BreakMix.spots(self, hour: Int) -> List<Text> {
+  [@common.name] + own_spots("{@own.name}-{hour}", if @is_full { 99 } else { 0 })
+}
+
+test "whatever the other breaks hold, one request for each break packs all that can be" (
+  mix: DayMix,
+) {
+  set_time_limit(120s)
+  with_server(() => {
+    var unpackable = List<Text>()
+    for at, each_break in mix {
+      hour = 10 + at
+      spots = each_break.spots(hour)
+      good = spots.filter(spot => spot.starts_with("good"))
+      for spot in good { Peers.bodies[spot] = `{"frames":25}` }
+      if good != spots { unpackable.push("at-{hour}") }
+      _ = put_break("at-{hour}", "{hour}:00:00;00", 3600, spots)
+    }
+
+    expect is_last_break_packed(requests: mix.size + 1)
+    expect staff().get(day).json_at("unpacked") == json.encode(unpackable)
+  })
+}
+
 test "a break that's edited while its day is being packed stays pending" {
   with_server(() => {
     put_two_breaks()
