@@ -40,8 +40,8 @@ SPEC.md leaves these open. Each is followed by what the service does today.
   fields are ignored. A 404 is `unknown_spot`, and any other status is `feed_down`.
 - A request asks the feed once about each spot, 16 at a time, and doesn't retry. A spot gets 5 s and
   all of them 40 s. Those that are left are `timed_out`, and so is a 200 whose body comes too late.
-  Packing the day again carries on from the break where time ran out. If it keeps running out on
-  spots that the feed never answers about, later breaks have to be packed one at a time.
+- Packing the day again carries on from the first break with a spot that didn't get its whole 5 s,
+  and wraps around. Each request has time for at least one break, so every break gets its turn.
 - An attempt isn't saved if, meanwhile, its break was edited, deleted or packed with another result.
   Packing one break then gets 409, and packing a day shows that break as it now is. That holds even
   if the break was put back as it had been. Another attempt that failed doesn't count.

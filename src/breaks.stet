@@ -33,15 +33,6 @@ pub fn Break.has_same_plan(self, other: Break) -> Bool {
   @slot == other.slot and @spots == other.spots
 }
 
-// Whether the last attempt had time to hear about all of its spots.
-pub fn Break.is_answered(self) -> Bool {
-  match @outcome {
-    :pending => false
-    :packed(_) => true
-    :failed(failures) => failures.all(failure => failure.problem != :timed_out)
-  }
-}
-
 // `answers` has to have each of the break's spots.
 pub fn Break.with_answers(self, answers: Map<SpotId, Answer>) -> Break {
   claim result.slot == @slot and result.spots == @spots and result.revision == @revision

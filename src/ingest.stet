@@ -22,6 +22,9 @@ pub data Failure is Json { spot: SpotId, problem: Problem, detail: Text }
 
 pub type Answer = length(SourceFrames) | failed(Failure)
 
+// A spot is `late` if its call began too near the end of the time to get its whole `time_per_spot`.
+pub data Survey { answers: Map<SpotId, Answer>, late: Set<SpotId> }
+
 data LengthBody is Json { frames: SourceFrames }
 
 pub fn Feed.from_settings() -> Feed {
@@ -31,18 +34,22 @@ pub fn Feed.from_settings() -> Feed {
 
 // Returns an answer for each spot, and asks just once about one that's listed twice. Spots are
 // asked about in order, and those that are left when time runs out are `:timed_out`.
-pub fn Feed.measure(self, spots: [SpotId]) -> Map<SpotId, Answer> {
+pub fn Feed.measure(self, spots: [SpotId]) -> Survey {
   claim if succeeds {
-    every spot in spots { result.has(spot) }
+    every spot in spots { result.answers.has(spot) }
   }
 
   claim if succeeds {
-    every spot, answer in result { Feed.ask(_, spot) returned answer }
+    every spot, answer in result.answers { Feed.ask(_, spot) returned answer }
   }
 
   distinct = Set.of(spots).keys()
-  answers = tasks.limit_waits(time_for_all_spots, () => {
-    tasks.map(distinct, max_tasks: calls_at_once, spot => (copy spot, @ask(spot)))
+  late_from = Clock.monotonic() + time_for_all_spots - time_per_spot
+  calls = tasks.limit_waits(time_for_all_spots, () => {
+    tasks.map(distinct, max_tasks: calls_at_once, spot => {
+      began = Clock.monotonic()
+      (copy spot, @ask(spot), began)
+    })
   })
 
   // Calls that a shutdown cut off say nothing about the feed, so they mustn't be reported.
@@ -50,7 +57,12 @@ pub fn Feed.measure(self, spots: [SpotId]) -> Map<SpotId, Answer> {
     fail error.new(503, "Packing was interrupted.", code: "interrupted")
   }
 
-  Map.of_pairs(answers)
+  Survey {
+    answers: Map.of_pairs(calls.map(((spot, answer, _)) => (copy spot, copy answer))),
+    late: Set.of(
+      calls.filter(((_, _, began)) => began > late_from).map(((spot, _, _)) => copy spot)
+    ),
+  }
 }
 
 fn Feed.ask(self, spot: SpotId) -> Answer {

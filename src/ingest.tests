@@ -9,7 +9,7 @@ fn local_feed() -> Feed {
 }
 
 fn ask_about_soap() -> Answer {
-  local_feed().measure(["soap"]).get("soap") else panic("no answer")
+  local_feed().measure(["soap"]).answers.get("soap") else panic("no answer")
 }
 
 // Returns what the feed was sent, and what its reply was taken to mean.

@@ -6,7 +6,7 @@ import time { Date }
 import server/http { Request, Response, Staff }
 import server/verbs { Verbs }
 import ./breaks { Break }
-import ./ids { BreakId, SpotId }
+import ./ids { BreakId }
 import ./ingest { Feed }
 import ./packing
 import ./state { State, database }
@@ -26,49 +26,32 @@ pub fn add_routes(edit router: http.Router<Text>) {
 fn pack_day(caller: Staff<Text>, request: Request, date: Date) -> Response {
   // All that's saved comes from the feed's answers to this request.
   claim before State.save_attempts(_, _, saved) {
-    any Feed.measure(_, _) returned answers {
-      every (_, attempt) in saved { Break.with_answers(_, answers) returned attempt }
+    any Feed.measure(_, _) returned survey {
+      every (_, attempt) in saved { Break.with_answers(_, survey.answers) returned attempt }
     }
   }
 
-  waiting = database.read(request, state => {
-    state.breaks_on(date).filter(((_, row)) => row.outcome is not :packed(_))
-  })
-
-  answers = settings.Given<Feed>.get().measure(spots_to_ask_about(waiting))
-  attempts = waiting.map(((id, row)) => (copy id, row.with_answers(answers)))
+  waiting = database.read(request, state => state.waiting_on(date))
+  survey = settings.Given<Feed>.get().measure(waiting.flat_map(((_, row)) => row.spots))
+  attempts = waiting.map(((id, row)) => (copy id, row.with_answers(survey.answers)))
+  first_late = waiting.first_where(((_, row)) => row.spots.any(spot => survey.late.has(spot)))
   for (id, attempt) in attempts { log_problems(date, id, attempt) }
   database.write(request, caller, (state, _) => {
     // A break that changed meanwhile isn't saved over, and the reply shows it as it is now.
     state.save_attempts(date, attempts)
+    state.set_resume_point(date, first_late.map(((_, row)) => row.slot.start))
     http.json_of(200, views.of_day(state, date))
   })
-}
-
-// Begins where the last request ran out of time, and wraps around. Otherwise, early breaks that the
-// feed keeps refusing could use up the time of every request.
-fn spots_to_ask_about(waiting: [(Text, Break)]) -> List<SpotId> {
-  first = resume_point(waiting)
-  waiting[first..].flat_map(((_, row)) => row.spots)
-    + waiting[..first].flat_map(((_, row)) => row.spots)
-}
-
-fn resume_point(waiting: [(Text, Break)]) -> Size {
-  for at in 1..waiting.size {
-    if waiting[at - 1].1.is_answered() and not waiting[at].1.is_answered() { return at }
-  }
-
-  0
 }
 
 // A failure of the feed is a result to save and report, so it gets 200 too.
 fn pack_break(caller: Staff<Text>, request: Request, date: Date, id: BreakId) -> Response {
   claim before State.save_attempt(_, _, _, saved) {
-    any Feed.measure(_, _) returned answers { Break.with_answers(_, answers) returned saved }
+    any Feed.measure(_, _) returned survey { Break.with_answers(_, survey.answers) returned saved }
   }
 
   seen = error.found(database.read(request, state => state.breaks.get((date, id))))
-  attempt = seen.with_answers(settings.Given<Feed>.get().measure(seen.spots))
+  attempt = seen.with_answers(settings.Given<Feed>.get().measure(seen.spots).answers)
   log_problems(date, id, attempt)
   database.write(request, caller, (state, _) => {
     if not state.save_attempt(date, id, attempt) {

@@ -5,6 +5,7 @@ import server/saved_state { Tx }
 import server/store
 import ./breaks { Break, SpotList }
 import ./slot { Slot }
+import ./timecode { DayFrame }
 
 const max_breaks_per_day = 500
 
@@ -12,6 +13,8 @@ const max_breaks_per_day = 500
 pub type State {
   pub readonly breaks: store.Table<(Date, Text), Break> = store.Table(),
   last_revision: Int = 0,
+  // Where packing a day carries on, if its last request ran out of time.
+  resume_points: store.Table<Date, DayFrame> = store.Table(),
 }
 
 pub State is store.Tables
@@ -48,6 +51,29 @@ pub fn State.breaks_on(self, date: Date) -> List<(Text, Break)> {
   rows.sort_by(((_, row)) => row.slot.start)
   proof permutation_distinct(unsorted, rows, listed => listed.0)
   rows
+}
+
+// A day's breaks that aren't packed, in the order that the feed is asked about them. That begins at
+// the day's resume point and wraps around, so that early breaks can't use up every request's time.
+pub fn State.waiting_on(self, date: Date) -> List<(Text, Break)> {
+  claim every (id, row) in result {
+    @breaks.row((date, id)) == row and row.outcome is not :packed(_)
+  }
+
+  claim every id: Text {
+    if @breaks.row((date, id)) is some(row) and row.outcome is not :packed(_) {
+      any listed in result { listed.0 == id }
+    }
+  }
+
+  from = @resume_points.get(date) else 0
+  waiting = @breaks_on(date).filter(((_, row)) => row.outcome is not :packed(_))
+  waiting.filter(((_, row)) => row.slot.start >= from)
+    + waiting.filter(((_, row)) => row.slot.start < from)
+}
+
+pub fn State.set_resume_point(edit self, date: Date, start: DayFrame?) {
+  if start is some(frame) { @resume_points.put(date, frame) } else { @resume_points.remove(date) }
 }
 
 // Adds or edits a break, which makes it pending, and returns it. Saving it unchanged does nothing.
@@ -150,7 +176,7 @@ fn State.is_free(self, date: Date, slot: Slot, apart_from: Str) -> Bool {
 
 pub State is saved_state.Stored {
   fn rules(before: State, after: State, edit tx: Tx) {
-    State { breaks, last_revision } = after
+    State { breaks, last_revision, resume_points: _ } = after
 
     within_limit = breaks.all_changes(before.breaks, ((date, _), old_row, _) => {
       old_row is not none or breaks.count_under(date) <= max_breaks_per_day
