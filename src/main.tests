@@ -470,6 +470,32 @@ test "a break that's edited while its day is being packed stays pending" {
   })
 }
 
+test "a break whose spot the feed has since refused isn't packed with an earlier length" {
+  is_withdrawn = each(true, false)
+  with_server(() => {
+    _ = put_break("news", "18:00:00;00", 3600, ["soap"])
+    _ = put_break("film", "20:00:00;00", 3600, ["hung"])
+
+    // The day has soap's length at once, and then waits 5 s for the other spot.
+    (report, _) = tasks.all(
+      () => pack_day(),
+      () => {
+        wait(1s)
+        if is_withdrawn {
+          _ = Peers.bodies.swap_remove("soap")
+        } else {
+          Peers.bodies["soap"] = "garbage"
+        }
+
+        expect pack_break("news").text_at("status") == "failed"
+      },
+    )
+
+    expect report.json_at("unpacked") == `["news","film"]`
+    expect not staff().get("{day}/playout.csv").contains("placed")
+  })
+}
+
 test "when staff pack and edit at once, the edit stands and nothing old is placed" {
   with_server(() => {
     put_two_breaks()
