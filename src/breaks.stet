@@ -18,7 +18,16 @@ fn has_no_repeats(spots: [SpotId]) -> Bool {
 // every timecode that's shown comes straight from `packing.pack`.
 pub type Outcome = pending | packed(List<Spot>) | failed(List<Failure>)
 
-// A break gets a new `revision` whenever it's added, edited or packed. An attempt to pack it keeps
+// Whether the feed settled it, by giving every length or by refusing a spot.
+pub fn Outcome.is_settled(self) -> Bool {
+  match self {
+    :pending => false
+    :packed(_) => true
+    :failed(failures) => failures.any(failure => failure.problem.is_refusal())
+  }
+}
+
+// A break gets a new `revision` whenever it's added, edited or settled. An attempt to pack it keeps
 // the revision that it began from, which is how a stale one is known.
 pub data Break { slot: Slot, spots: SpotList, outcome: Outcome = :pending, revision: Int = 0 }
   where is_for_spots(outcome, spots)

@@ -17,6 +17,14 @@ pub type Feed { api: web.Client }
 
 pub type Problem = feed_down | timed_out | unknown_spot | malformed_length
 
+// Whether the feed answered that it has no good length, as opposed to not answering.
+pub fn Problem.is_refusal(self) -> Bool {
+  match self {
+    :unknown_spot | :malformed_length => true
+    :feed_down | :timed_out => false
+  }
+}
+
 // Why a spot has no length. `detail` is for whoever has to mend the feed.
 pub data Failure is Json { spot: SpotId, problem: Problem, detail: Text }
 

@@ -206,11 +206,11 @@ pub State is saved_state.Stored {
       row = new_row else return true
       if before.last_revision < row.revision <= last_revision { return true }
       was = old_row else return false
-      was.revision == row.revision and was.has_same_plan(row) and row.outcome is not :packed(_)
+      was.revision == row.revision and was.has_same_plan(row) and not row.outcome.is_settled()
     })
 
     kept_revised = tx.keeps_rule(
-      "editing or packing a break gives it a new revision",
+      "editing or settling a break gives it a new revision",
       revised and last_revision >= before.last_revision,
     )
     proved require kept_revised
@@ -273,13 +273,13 @@ pub proof fn new_state_is_valid() {
     and State {}.has_known_revisions()
 }
 
-// Editing, deleting or packing a break retires its revision.
+// Editing, deleting or settling a break retires its revision.
 spec fn retires_what_changes(before: State, after: State) -> Bool {
   every key: (Date, Text) {
     if before.breaks.row(key) is some(was) and not after.has_retired(key, was.revision) {
       after.breaks.row(key) is some(now)
         and have_same_plan(was, now)
-        and (now == was or now.outcome is not :packed(_))
+        and (now == was or not now.outcome.is_settled())
     }
   }
 }
@@ -305,7 +305,7 @@ spec fn have_same_plan(row: Break?, other: Break) -> Bool {
   row is some(one) and one.slot == other.slot and one.spots == other.spots
 }
 
-// No break is added, edited or deleted, and one that's packed gets a new revision.
+// No break is added, edited or deleted, and one that's settled gets a new revision.
 spec fn keeps_plans(before: State, after: State) -> Bool {
   before.last_revision <= after.last_revision and every key: (Date, Text) {
     was = before.breaks.row(key)
@@ -313,7 +313,7 @@ spec fn keeps_plans(before: State, after: State) -> Bool {
       or (after.breaks.row(key) is some(now)
         and have_same_plan(was, now)
         and (before.last_revision < now.revision <= after.last_revision
-          or (was?.revision == now.revision and now.outcome is not :packed(_))))
+          or (was?.revision == now.revision and not now.outcome.is_settled())))
   }
 }
 

@@ -1,4 +1,6 @@
 // Each test breaks a rule in `State.rules` on purpose, so that it's noticed if one is weakened.
+import ./breaks { Outcome }
+import ./ingest { Failure, Problem }
 
 fn march(day: Int) -> Date { Date.of(2027, 3, day) else panic("that's a date") }
 
@@ -62,7 +64,11 @@ test "a new or edited break is pending" {
   })
 }
 
-test "editing or packing a break gives it a new revision" {
+fn failed_with(problems: [Problem]) -> Outcome {
+  :failed(problems.map(problem => Failure { spot: "tea", problem, detail: "" }))
+}
+
+test "editing or settling a break gives it a new revision" {
   var state = State {}
   first = state.save_plan(march(1), "news", Slot { start: 100, frames: 50 }, [])
   second = state.save_plan(march(1), "news", Slot { start: 200, frames: 50 }, [])
@@ -73,6 +79,8 @@ test "editing or packing a break gives it a new revision" {
     Break { ..second, revision: second.revision + 1 },
     Break { ..second, spots: ["tea"] },
     Break { ..second, outcome: :packed([]) },
+    Break { ..second, outcome: failed_with([:unknown_spot]) },
+    Break { ..second, outcome: failed_with([:timed_out, :malformed_length]) },
   ] {
     expect not allows(state, (edit after) => after.breaks.put(key, row))
   }
@@ -83,4 +91,7 @@ test "editing or packing a break gives it a new revision" {
     ..second,
     outcome: :failed([]),
   }))
+
+  unanswered = Break { ..second, outcome: failed_with([:feed_down, :timed_out]) }
+  expect allows(state, (edit after) => after.breaks.put(key, unanswered))
 }
