@@ -42,9 +42,10 @@ SPEC.md leaves these open. Each is followed by what the service does today.
   all of them 40 s. Those that are left are `timed_out`, and so is a 200 whose body comes too late.
 - Packing the day again carries on from the first break with a spot that didn't get its whole 5 s,
   and wraps around. Each request has time for at least one break, so every break gets its turn.
-- An attempt isn't saved if, meanwhile, its break was edited, deleted or packed with another result.
-  Packing one break then gets 409, and packing a day shows that break as it now is. That holds even
-  if the break was put back as it had been. Another attempt that failed doesn't count.
+- An attempt isn't saved if, meanwhile, its break was edited, deleted or packed with another result,
+  or the feed refused one of its spots (`unknown_spot` or `malformed_length`). Packing one break then
+  gets 409, and packing a day shows that break as it now is. That holds even if the break was put
+  back as it had been. Another attempt that only met `feed_down` or `timed_out` doesn't count.
 - A day's packing is saved in one change. If a shutdown cuts it off first, it gets 504, and nothing
   is saved or blamed on the feed.
 - A date with no breaks is an empty day, and not a 404. Past days can be edited, and are kept.

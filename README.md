@@ -83,7 +83,8 @@ So are the list's `problem` column and the replies to saving and packing.
 **The schedule.** Proved for every route, including any that's added later:
 - No frame belongs to two breaks, and no day has over 500.
 - A new or edited break is pending.
-- Editing, deleting or packing a break retires its revision for good.
+- Editing, deleting or packing a break retires its revision for good, and so does saving the feed's
+  refusal of one of its spots. Which problems count as refusals is only tested.
 - A route that writes needs staff. Which tokens count as staff is only tested.
 
 Also proved:

@@ -117,7 +117,7 @@ pub fn State.delete(edit self, date: Date, id: Str) {
   @breaks.remove((date, id))
 }
 
-// Saves an attempt to pack a break, unless the break has been edited, deleted or packed since the
+// Saves an attempt to pack a break, unless the break has been edited, deleted or settled since the
 // attempt began. Returns whether the break is now as the attempt says.
 pub fn State.save_attempt(edit self, date: Date, id: Str, attempt: Break) -> Bool {
   // A stale attempt changes nothing. `State.rules` says when a revision is retired.
@@ -132,8 +132,8 @@ pub fn State.save_attempt(edit self, date: Date, id: Str, attempt: Break) -> Boo
   if not current.has_same_plan(attempt) { return false }
   if current.revision != attempt.revision { return current.outcome == attempt.outcome }
 
-  // A failure keeps the revision, so that it doesn't stand in the way of an attempt that works.
-  revision = if attempt.outcome is :packed(_) { @new_revision() } else { current.revision }
+  // An attempt that got no answer keeps the revision, so it isn't in the way of one that does.
+  revision = if attempt.outcome.is_settled() { @new_revision() } else { current.revision }
   @breaks.put((date, id), Break { ..attempt, revision })
   true
 }
