@@ -83,16 +83,18 @@ So are the list's `problem` column and the replies to saving and packing.
 **The schedule.** Proved for every route, including any that's added later:
 - No frame belongs to two breaks, and no day has over 500.
 - A new or edited break is pending.
-- Editing, deleting or packing a break retires its revision for good, and so does saving the feed's
-  refusal of one of its spots. Which problems count as refusals is only tested.
-- A route that writes needs staff. Which tokens count as staff is only tested.
+- Editing or deleting a break retires its revision for good. So does changing it to a packing, or to
+  the feed's refusal of one of its spots. Which problems count as refusals is only tested.
+- A route that writes needs staff, and every other one but `/healthz` needs a token. Which tokens
+  count as which is only tested.
 
 Also proved:
 - An attempt to pack a retired revision changes nothing, so it's never saved over an edit. One
-  that's up to date is saved. That an attempt has the revision from before the feed was asked is
-  only tested.
+  that's up to date is saved, and a packing or a refusal retires the revision even if it's the same
+  as before. That an attempt has the revision from before the feed was asked is only tested.
 - What a `PUT` saves is the slot and the spots that were sent. It's only in conflict if the day is
   full or another break is in the way.
+- A `DELETE` removes the break in its path, and no other.
 
 **The feed.** Proved:
 - A spot has a length just when its call gets a whole 200 whose JSON gives one.

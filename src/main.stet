@@ -21,6 +21,11 @@ fn add_routes(edit router: http.Router<Text>) {
   // Only staff can change anything.
   claim before http.Router.adds(_, route, _) { route.entry is :staff or not route.writes }
 
+  // A stranger can only ask whether the server is up.
+  claim before http.Router.adds(_, route, _) {
+    route.entry is :staff | :credential or route.text == "GET /healthz"
+  }
+
   schedule.add_routes(edit router)
   packer.add_routes(edit router)
   playout.add_routes(edit router)

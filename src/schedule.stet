@@ -65,6 +65,10 @@ fn put_break(
 }
 
 fn delete_break(caller: Staff<Text>, request: Request, date: Date, id: BreakId) -> Response {
+  claim before State.delete(_, deleted_date, deleted_id) {
+    deleted_date == date and deleted_id == id
+  }
+
   database.write(request, caller, (state, _) => {
     state.delete(date, id)
     http.empty(204)

@@ -113,6 +113,10 @@ pub fn State.save_plan(edit self, date: Date, id: Str, slot: Slot, spots: SpotLi
 }
 
 pub fn State.delete(edit self, date: Date, id: Str) {
+  // That break goes, and no other.
+  claim succeeds == ((old @breaks).row((date, id)) is not none)
+  claim @breaks.row((date, id)) is none and @breaks.differs_only_at(old @breaks, (date, id))
+
   if not @breaks.has((date, id)) { fail error.not_found() }
   @breaks.remove((date, id))
 }
@@ -127,6 +131,11 @@ pub fn State.save_attempt(edit self, date: Date, id: Str, attempt: Break) -> Boo
   claim if (old self).is_up_to_date((date, id), attempt) { result }
   claim result == @has_saved((date, id), attempt)
   claim @breaks.differs_only_at(old @breaks, (date, id)) and keeps_plans(old self, self)
+
+  // One that settles its break makes the others stale, even if it only confirms what was saved.
+  claim if (old self).is_up_to_date((date, id), attempt) and attempt.outcome.is_settled() {
+    @breaks.row((date, id)) is some(row) and row.revision > old @last_revision
+  }
 
   current = @breaks.get((date, id)) else return false
   if not current.has_same_plan(attempt) { return false }
