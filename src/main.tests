@@ -155,6 +155,31 @@ test "a packed break has a timecode for each spot that fits, and lists the other
   })
 }
 
+test "the feed is asked about each id just as it was written" {
+  with_server(() => {
+    spots: List<Text> = [
+      "ad",
+      "AD",
+      "ad.1",
+      "ad-1",
+      "ad_1",
+      "7",
+      "007",
+      "x".repeat(63),
+      "x".repeat(64),
+    ]
+    for at, spot in spots {
+      Peers.bodies[spot] = json.object().put("frames", 100 + at).finish()
+    }
+
+    _ = put_break("news", "18:00:00;00", 3600, spots)
+    packed = pack_break("news")
+    for at in 0..spots.size {
+      expect packed.int_at("placed.{at}.source_frames") == 100 + at
+    }
+  })
+}
+
 test "a break with any bad length reports each one, and gets no timecodes" {
   with_server(() => {
     _ = put_break("news", "18:00:00;00", 3600, ["soap", "garbled", "lost"])
@@ -574,6 +599,25 @@ test "the playout list has every requested spot once, and timecodes only for tho
       "film,soap,failed,,,",
       "film,garbled,failed,,,malformed_length",
     ]
+  })
+}
+
+test "breaks with the same id on two days are kept apart" {
+  with_server(() => {
+    next_day = "/days/2027-03-03"
+    _ = put_break("news", "18:00:00;00", 3600, ["soap"])
+    plan = `{"start":"18:00:00;00","slot_frames":3600,"spots":["tea"]}`
+    expect staff().put("{next_day}/breaks/news", plan).status() == 201
+
+    _ = pack_day()
+    expect staff().get("{next_day}/breaks/news").text_at("status") == "pending"
+    expect staff().post("{next_day}/breaks/news/pack", "").text_at("placed.0.spot") == "tea"
+    expect staff().get("{day}/breaks/news").text_at("placed.0.spot") == "soap"
+
+    expect staff().delete("{day}/breaks/news").status() == 204
+    expect staff().get("{day}/playout.csv").body.lines().size == 1
+    expect staff().get("{next_day}/playout.csv").body.lines()[1..]
+      == ["news,tea,placed,18:00:00;00,450,"]
   })
 }
 
