@@ -2,6 +2,12 @@
 
 ## Open questions
 SPEC.md leaves these open. Each is followed by what the service does today.
+- **When the feed withdraws a spot or changes its length, should breaks that are already packed with
+  it follow?** They don't, until each is packed again by itself. So one playout list can air a spot
+  in one break and report it as unknown in another, or air it at two lengths. The alternative is to
+  fail or repack all of them, but then one bad reply could take a day's packed breaks off the air.
+- **Should two staff who edit the same break be warned?** They aren't: the later `PUT` replaces the
+  earlier, and `If-Match` is ignored. The alternative is to send a version and require it back.
 - **What does the real ingest feed look like?** We assume that `GET /spots/ID` answers
   `{"frames": 750}`, counted at 25 fps, and needs no credential.
 - **Which spots give way when a break is oversold?** The order of the request is both the airing
@@ -21,8 +27,8 @@ SPEC.md leaves these open. Each is followed by what the service does today.
 3. A break never runs longer than its slot, and never into another break.
 4. No spot is lost or aired twice. Each requested spot is in its break exactly once, or is listed
    as not fitting.
-5. No length is guessed. If the feed gives no good length for a spot, its breaks are reported and
-   get no timecodes.
+5. No length is guessed. If the feed gives no good length for a spot, the breaks that were being
+   packed with it are reported and get no timecodes.
 6. The playout list never airs an old version of a break, or half of a packing, whatever is edited
    or shut down meanwhile.
 
@@ -37,11 +43,13 @@ SPEC.md leaves these open. Each is followed by what the service does today.
 - Changing a break's slot or spots makes it pending. Saving it unchanged keeps its packing.
 - One bad length fails the whole break, even if that spot might not have fitted.
 - A length is a JSON whole number from 1 to 2,160,000 (a day), in a 200 of at most 64 KiB. Other
-  fields are ignored. A 404 is `unknown_spot`, and any other status is `feed_down`.
+  fields are ignored. A 404 is `unknown_spot`, and any other status is `feed_down`. If a feed sends
+  no content-length and breaks off, that can't be told from bad JSON, and is `malformed_length`.
 - A request asks the feed once about each spot, 16 at a time, and doesn't retry. A spot gets 5 s and
   all of them 40 s. Those that are left are `timed_out`, and so is a 200 whose body comes too late.
 - Packing the day again carries on from the first break with a spot that didn't get its whole 5 s,
-  and wraps around. Each request has time for at least one break, so every break gets its turn.
+  and wraps around. Each request has time for at least one break, so every break gets its turn. A
+  break that a request had no time for is `timed_out`, whatever was reported of it before.
 - An attempt isn't saved if, meanwhile, its break was edited, deleted or packed with another result,
   or the feed refused one of its spots (`unknown_spot` or `malformed_length`). Packing one break then
   gets 409, and packing a day shows that break as it now is. That holds even if the break was put

@@ -78,7 +78,7 @@ That labels follow the standard count is only tested, on every frame of a day.
 - A day's and a break's JSON reads back as what was written, and so does the playout list.
 
 That a route looks up the break in its path, and that the text reaches the client, are only tested.
-So are the list's `problem` column and the replies to saving and packing.
+So are the list's headings, its `problem` column and the replies to saving and packing.
 
 **The schedule.** Proved for every route, including any that's added later:
 - No frame belongs to two breaks, and no day has over 500.
@@ -94,7 +94,7 @@ Also proved:
   as before. That an attempt has the revision from before the feed was asked is only tested.
 - What a `PUT` saves is the slot and the spots that were sent. It's only in conflict if the day is
   full or another break is in the way.
-- A `DELETE` removes the break in its path, and no other.
+- A `DELETE` can only remove the break in its path.
 
 **The feed.** Proved:
 - A spot has a length just when its call gets a whole 200 whose JSON gives one.
@@ -102,8 +102,10 @@ Also proved:
   failure is listed.
 - The two packing routes only save what they made from that request's answers.
 
-Only tested: the address that's called, which `problem` a failure gets, the time limits, and
-carrying on when time has run out. A script tries the limits on the built server, with a slow feed.
+Only tested: the address that's called, the range of lengths that's accepted, which `problem` a
+failure gets, and the time limits. So is that a feed which answers in time can pack any break, and
+that repeating a day's packing reaches every break. A script tries the limits on the built server,
+with a slow feed.
 
 **Checked at run time:** a slot ends by midnight, no break lists a spot twice, and a packed break's
 stored lengths are for its own spots. The proofs above rely on those.
