@@ -2,7 +2,7 @@
 
 An HTTP service that keeps a channel's commercial breaks, and packs spots from a 25 fps ingest feed
 into them at 29.97 fps drop-frame. It rounds each break's running total and not each spot, so the
-error never builds up. NOTES.md has the open questions, including the feed's format.
+error never builds up. NOTES.md has the rules that it keeps.
 
 ## Running it
 Build it with `stet build`, which writes tmp/main. To try it, let a folder of files play the feed:
