@@ -10,7 +10,7 @@ const max_spots = 100
 pub type SpotList = List<SpotId>
   where it.size <= max_spots and has_no_repeats(it), "must list at most 100 spots, each once"
 
-fn has_no_repeats(spots: [SpotId]) -> Bool {
+pub fn has_no_repeats(spots: [SpotId]) -> Bool {
   spots.all(spot => spots.count(other => other == spot) == 1)
 }
 

@@ -4,6 +4,7 @@ import time { Date }
 import server/saved_state { Tx }
 import server/store
 import ./breaks { Break, SpotList }
+import ./fillers { DayFillers, FillerList }
 import ./slot { Slot }
 import ./timecode { DayFrame }
 
@@ -15,6 +16,7 @@ pub type State {
   last_revision: Int = 0,
   // Where packing a day carries on, if its last request ran out of time.
   resume_points: store.Table<Date, DayFrame> = store.Table(),
+  fillers: store.Table<Date, DayFillers> = store.Table(),
 }
 
 pub State is store.Tables
@@ -164,6 +166,23 @@ pub fn State.save_attempts(edit self, date: Date, attempts: [(Text, Break)]) {
   }
 }
 
+pub fn State.fillers_on(self, date: Date) -> DayFillers { @fillers.get(date) else DayFillers {} }
+
+// Saves a day's list, unless it has been saved or deleted since it had `seen_revision`.
+pub fn State.save_fillers(edit self, date: Date, list: FillerList, seen_revision: Int) {
+  if @fillers_on(date).revision != seen_revision {
+    fail error.conflict("The day's fillers changed while these were being saved.", code: "changed")
+  }
+
+  @fillers.put(date, DayFillers { list, revision: seen_revision + 1 })
+}
+
+pub fn State.delete_fillers(edit self, date: Date) {
+  current = @fillers_on(date)
+  if current.list is none { fail error.not_found() }
+  @fillers.put(date, DayFillers { list: none, revision: current.revision + 1 })
+}
+
 fn State.new_revision(edit self) -> Int {
   @last_revision += 1
   @last_revision
@@ -185,7 +204,7 @@ fn State.is_free(self, date: Date, slot: Slot, apart_from: Str) -> Bool {
 
 pub State is saved_state.Stored {
   fn rules(before: State, after: State, edit tx: Tx) {
-    State { breaks, last_revision, resume_points: _ } = after
+    State { breaks, last_revision, resume_points: _, fillers } = after
 
     within_limit = breaks.all_changes(before.breaks, ((date, _), old_row, _) => {
       old_row is not none or breaks.count_under(date) <= max_breaks_per_day
@@ -223,6 +242,14 @@ pub State is saved_state.Stored {
       revised and last_revision >= before.last_revision,
     )
     proved require kept_revised
+
+    fillers_revised = fillers.all_changes(before.fillers, (_, old_row, new_row) => {
+      new_row is some(row) and row.revision > (old_row?.revision else 0)
+    })
+
+    kept_fillers_revised =
+      tx.keeps_rule("changing a day's fillers raises their revision", fillers_revised)
+    proved require kept_fillers_revised
 
     // These never run. They say what the rules above add up to, for every change.
     if not tx.skips_proof {

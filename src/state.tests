@@ -1,6 +1,7 @@
 // Each test breaks a rule in `State.rules` on purpose, so that it's noticed if one is weakened.
 import ./breaks { Outcome }
 import ./ingest { Failure, Problem }
+import ./packing { Spot }
 
 fn march(day: Int) -> Date { Date.of(2027, 3, day) else panic("that's a date") }
 
@@ -94,4 +95,30 @@ test "editing or settling a break gives it a new revision" {
 
   unanswered = Break { ..second, outcome: failed_with([:feed_down, :timed_out]) }
   expect allows(state, (edit after) => after.breaks.put(key, unanswered))
+}
+
+test "changing a day's fillers raises their revision" {
+  promos: FillerList = [Spot { id: "p20", source_frames: 500 }]
+  var state = State {}
+  expect not allows(state, (edit after) => after.fillers.put(march(1), DayFillers { list: promos }))
+
+  state.save_fillers(march(1), promos, seen_revision: 0)
+  for revision in 0..=2 {
+    deleted = DayFillers { list: none, revision }
+    expect allows(state, (edit after) => after.fillers.put(march(1), deleted)) == (revision == 2)
+  }
+
+  expect not allows(state, (edit after) => after.fillers.remove(march(1)))
+}
+
+test "fillers aren't saved over a list that has come and gone, but other days don't matter" {
+  var state = State {}
+  seen = state.fillers_on(march(1)).revision
+  state.save_fillers(march(1), [], seen)
+  state.delete_fillers(march(1))
+  expect state.save_fillers(march(1), [], seen) fails error.Error { status: 409, .. }
+  expect state.delete_fillers(march(1)) fails error.Error { status: 404, .. }
+
+  state.save_fillers(march(2), [], seen)
+  expect state.fillers_on(march(1)).list is none and state.fillers_on(march(2)).list is some([])
 }

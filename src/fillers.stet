@@ -1,0 +1,13 @@
+// A day's list of fillers, as it's stored.
+import ./breaks { has_no_repeats }
+import ./packing { Spot }
+
+const max_fillers = 20
+
+// The fillers with their lengths, in order of preference.
+pub type FillerList = List<Spot>
+  where it.size <= max_fillers and has_no_repeats(it.map(filler => filler.id))
+
+// `revision` counts the times that the day's list has been saved or deleted. A deleted list leaves
+// its row behind, so that a save which was waiting for the feed can tell.
+pub data DayFillers { list: FillerList? = none, revision: Int = 0 }
