@@ -59,13 +59,6 @@ pub fn Break.with_answers(self, answers: Map<SpotId, Answer>) -> Break {
     }
   }
 
-  var measured = List<Spot>(), failures = List<Failure>()
-  for id in @spots {
-    match answers.get(id) else panic("the feed was asked about every spot") {
-      :length(source_frames) => measured.push(Spot { id, source_frames })
-      :failed(failure) => failures.push(failure)
-    }
-  }
-
+  (measured, failures) = ingest.split_answers(@spots, answers)
   Break { ..self, outcome: if failures.is_empty() { :packed(measured) } else { :failed(failures) } }
 }

@@ -2,7 +2,7 @@
 import ./breaks { has_no_repeats }
 import ./packing { Spot }
 
-const max_fillers = 20
+pub const max_fillers = 20
 
 // The fillers with their lengths, in order of preference.
 pub type FillerList = List<Spot>

@@ -5,7 +5,7 @@ import settings
 import tasks
 import web
 import ./ids { SpotId }
-import ./packing { SourceFrames }
+import ./packing { SourceFrames, Spot }
 
 const time_per_spot = 5s
 const calls_at_once = 16
@@ -71,6 +71,20 @@ pub fn Feed.measure(self, spots: [SpotId]) -> Survey {
       calls.filter(((_, _, began)) => began > late_from).map(((spot, _, _)) => copy spot)
     ),
   }
+}
+
+// Returns the spots that have a length and the failures of the others, each in the order of
+// `spots`. `answers` has to have all of them.
+pub fn split_answers(spots: [SpotId], answers: Map<SpotId, Answer>) -> (List<Spot>, List<Failure>) {
+  var measured = List<Spot>(), failures = List<Failure>()
+  for id in spots {
+    match answers.get(id) else panic("the feed was asked about every spot") {
+      :length(source_frames) => measured.push(Spot { id, source_frames })
+      :failed(failure) => failures.push(failure)
+    }
+  }
+
+  (measured, failures)
 }
 
 fn Feed.ask(self, spot: SpotId) -> Answer {

@@ -9,6 +9,7 @@ import server/auth
 import server/config
 import server/http
 import server/saved_state
+import ./filler_routes
 import ./ingest { Feed }
 import ./packer
 import ./playout
@@ -27,6 +28,7 @@ fn add_routes(edit router: http.Router<Text>) {
   }
 
   schedule.add_routes(edit router)
+  filler_routes.add_routes(edit router)
   packer.add_routes(edit router)
   playout.add_routes(edit router)
   router.health("/healthz", () => true)

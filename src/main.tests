@@ -15,6 +15,10 @@ shared type FakeFeed {
     ("soap", `{"frames":750}`),
     ("cars", `{"frames":1500}`),
     ("tea", `{"frames":375}`),
+    ("p20", `{"frames":500}`),
+    ("p15", `{"frames":375}`),
+    ("q15", `{"frames":375}`),
+    ("p10", `{"frames":250}`),
     ("garbled", `{"frames":"thirty seconds"}`),
   ]),
 }
@@ -664,10 +668,158 @@ test "a playout client can't change anything, and a stranger can't download the 
   })
 }
 
+fn put_fillers(ids: [Text], on: Str = day) -> Reply {
+  staff().put("{on}/fillers", json.object().put("fillers", ids).finish())
+}
+
+fn saved_fillers() -> Reply { playout_client().get("{day}/fillers") }
+
+test "a day's fillers are saved with their lengths, shown, replaced and deleted" {
+  with_server(() => {
+    expect saved_fillers().status() == 404 and staff().delete("{day}/fillers").status() == 404
+
+    saved = put_fillers(["p20", "p15"])
+    expect saved.status() == 201
+    expect saved.body
+      == `{"fillers":[{"spot":"p20","source_frames":500},{"spot":"p15","source_frames":375}]}`
+
+    kill()
+    start([])
+    expect saved_fillers().body == saved.body
+    expect staff().get("/days/2027-03-03/fillers").status() == 404
+
+    Peers.bodies["p15"] = `{"frames":376}`
+    expect put_fillers(["p15"]).status() == 200
+    expect saved_fillers().body == `{"fillers":[{"spot":"p15","source_frames":376}]}`
+    expect put_fillers([]).status() == 200 and saved_fillers().body == `{"fillers":[]}`
+
+    expect staff().delete("{day}/fillers").status() == 204
+    expect saved_fillers().status() == 404 and staff().delete("{day}/fillers").status() == 404
+    expect put_fillers([]).status() == 201
+  })
+}
+
+test "anything but 0 to 20 different ids is refused, without asking the feed" {
+  with_server(() => {
+    ids = own_spots("promo", 21)
+    for id in ids { Peers.bodies[id] = `{"frames":25}` }
+
+    since = checkpoint()
+    expect put_fillers(ids).status() == 400
+    for body in [
+      `{"fillers":["p10","p10"]}`,
+      `{"fillers":["../admin"]}`,
+      `{"fillers":[10]}`,
+      `{"fillers":"p10"}`,
+      `{"fillers":null}`,
+      `{"fillers":[],"slate":true}`,
+      `{}`,
+      `["p10"]`,
+      `{"fillers":[`,
+    ] {
+      expect staff().put("{day}/fillers", body).status() == 400
+    }
+
+    expect since.outgoing_calls("GET").is_empty() and saved_fillers().status() == 404
+
+    set_peer("feed", :slow(4900ms))
+    expect put_fillers(ids[..20]).int_at("fillers.size") == 20
+  })
+}
+
+test "fillers with no good length are reported and logged, and the old list stays" {
+  with_server(() => {
+    saved = put_fillers(["p20"])
+    since = checkpoint()
+    refused = put_fillers(["garbled", "p10", "nope", "hung"])
+    expect refused.status() == 502
+
+    _ = put_break("news", "18:00:00;00", 3600, ["garbled", "p10", "nope", "hung"])
+    lines = since.log_lines()
+    expect refused.json_at("failures") == pack_break("news").json_at("failures")
+    expect refused.int_at("failures.size") == 3
+    expect has_line(lines, ["fillers", "2027-03-02", `spot="garbled"`, "malformed_length"])
+    expect has_line(lines, ["fillers", "2027-03-02", `spot="nope"`, "unknown_spot"])
+    expect has_line(lines, ["fillers", "2027-03-02", `spot="hung"`, "timed_out"])
+
+    set_peer("feed", :down)
+    expect put_fillers(["p20"]).text_at("failures.0.problem") == "feed_down"
+    expect saved_fillers().body == saved.body
+  })
+}
+
+test "a playout client can only read the fillers, and a stranger can't" {
+  with_server(() => {
+    saved = put_fillers(["p20"])
+    expect playout_client().put("{day}/fillers", `{"fillers":[]}`).status() == 403
+    expect playout_client().delete("{day}/fillers").status() == 403
+    expect anonymous().get("{day}/fillers").status() == 401
+    expect saved_fillers().body == saved.body
+  })
+}
+
+test "fillers aren't saved over a list that was saved or deleted meanwhile, even if it's as it was" {
+  had_list = each(false, true)
+  meanwhile = each(0..3)
+  with_server(() => {
+    if had_list { _ = put_fillers(["p20"]) }
+    slow = interrupted(
+      () => put_fillers(["p10"]),
+      () => {
+        if meanwhile > 0 { _ = staff().delete("{day}/fillers") }
+        _ = put_fillers(["p20"])
+        if meanwhile > 1 { _ = staff().delete("{day}/fillers") }
+      },
+    )
+
+    expect slow.status() == 409
+    if meanwhile > 1 {
+      expect saved_fillers().status() == 404
+    } else {
+      expect saved_fillers().text_at("fillers.0.spot") == "p20"
+    }
+  })
+}
+
+test "a slow save of fillers stands if nothing else changed that day's list" {
+  with_server(() => {
+    slow = interrupted(
+      () => put_fillers(["p10"]),
+      () => {
+        expect put_fillers(["nope"]).status() == 502
+        expect staff().delete("{day}/fillers").status() == 404
+        expect put_fillers(["p20"], on: "/days/2027-03-03").status() == 201
+        put_two_breaks()
+        _ = pack_day()
+      },
+    )
+
+    expect slow.status() == 201 and saved_fillers().body == slow.body
+  })
+}
+
+test "a save of fillers that fails gets 502, even if the list changed meanwhile" {
+  with_server(() => {
+    slow = interrupted(() => put_fillers(["nope"]), () => { _ = put_fillers(["p20"]) })
+    expect slow.status() == 502 and saved_fillers().text_at("fillers.0.spot") == "p20"
+  })
+}
+
+test "when staff save fillers at once, one list is saved and the others get 409" {
+  with_server(() => {
+    set_peer("feed", :slow(2s))
+    ids: List<Text> = ["p10", "p15", "p20"]
+    replies = simulate(only: [], () => tasks.map(ids, id => put_fillers([id])))
+    expect replies.map(reply => reply.status()).sorted() == [201, 409, 409]
+    expect replies.any(reply => reply.body == saved_fillers().body)
+  })
+}
+
 // There's one schedule, which all staff share, so every "customer" is the same person.
 fn set_up_staff(name: Str) -> Customer {
   _ = put_break(name, "18:00:00;00", 1500, ["soap", "cars", "tea"])
   _ = put_break("{name}-late", "23:59:00;02", 1798, ["garbled"])
+  _ = put_fillers(["p20", "tea", "p10"])
   _ = pack_break(name)
   _ = pack_day()
   Customer { people: [staff()] }

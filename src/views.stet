@@ -5,7 +5,7 @@ import time { Date }
 import ./breaks { Break }
 import ./ids { SpotId }
 import ./ingest { Failure }
-import ./packing { Packing, Placement }
+import ./packing { Packing, Placement, Spot }
 import ./state { State }
 import ./timecode { Timecode }
 
@@ -34,6 +34,21 @@ pub type BreakView {
 pub BreakView is Json
 
 pub data PlacementView { spot: SpotId, start: Timecode, frames: Int, source_frames: Int }
+
+pub type FillersView { pub readonly fillers: List<FillerView> }
+
+pub FillersView is Json
+
+pub data FillerView { spot: SpotId, source_frames: Int }
+
+pub fn of_fillers(list: [Spot]) -> FillersView {
+  FillersView {
+    fillers: list.map(filler => FillerView {
+      spot: filler.id,
+      source_frames: filler.source_frames,
+    }),
+  }
+}
 
 pub fn of_day(state: State, date: Date) -> DayView {
   // It has each of the day's breaks once, in airing order, and no others.
