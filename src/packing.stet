@@ -102,7 +102,7 @@ pub proof fn airs_in_order(slot: Slot, spots: [Spot], first: Int, second: Int) {
 }
 
 // There are no ties to break, because 1001 is odd.
-fn nearest_broadcast_frames(source_frames: Size) -> Int { (source_frames * 1200 + 500) / 1001 }
+pub fn nearest_broadcast_frames(source_frames: Size) -> Int { (source_frames * 1200 + 500) / 1001 }
 
 // The spots that air, if each in turn takes the room that the earlier ones left.
 spec fn first_come(slot: Slot, spots: [Spot]) -> [Spot] {
