@@ -1,6 +1,6 @@
 // Fills what a break's spots leave of its slot, with fillers and then the slate.
 import ./choosing
-import ./fillers { max_fillers }
+import ./fillers { FillerList, max_fillers }
 import ./packing { Placement, Spot, nearest_broadcast_frames }
 import ./slot { Slot }
 import ./timecode { DayFrame }
@@ -9,6 +9,11 @@ import ./timecode { DayFrame }
 pub data Slate { start: DayFrame, frames: Int }
 
 pub data Filling { fillers: List<Placement>, slate: Slate? }
+
+// Puts first the fillers that have aired least, so that they rotate. Ties keep the list's order.
+pub fn rank(list: FillerList, airings: Map<Text, Int>) -> List<Spot> {
+  list.sorted_by(filler => airings.get(filler.id) else 0)
+}
 
 // Returns what airs after `packing.pack(slot, spots)`. `ranked` has the day's fillers, best first.
 pub fn fill(slot: Slot, spots: [Spot], ranked: [Spot]) -> Filling {

@@ -815,6 +815,91 @@ test "when staff save fillers at once, one list is saved and the others get 409"
   })
 }
 
+fn filler_ids(shown: Reply, at: Str = "") -> List<Text> {
+  List.filled_by(shown.int_at("{at}fillers.size"), i => shown.text_at("{at}fillers.{i}.spot"))
+}
+
+test "a packed break follows the saved list at once, without asking the feed" {
+  with_server(() => {
+    _ = put_break("a", "18:00:30;01", 1800, ["soap", "cars"])
+    bare = pack_break("a")
+    expect bare.json_at("fillers") == "[]" and bare.json_at("slate") == "null"
+
+    _ = put_fillers(["p20", "p15", "q15"])
+    since = checkpoint()
+    filled = staff().get("{day}/breaks/a")
+    expect filled.json_at("fillers.0")
+      == `{"spot":"p15","start":"18:01:00;02","frames":450,"source_frames":375}`
+    expect filler_ids(filled) == ["p15", "q15"]
+    expect filled.json_at("slate") == `{"start":"18:01:30;01","frames":2}`
+    expect ["status", "placed", "not_fitting"].all(
+      name => filled.json_at(name) == bare.json_at(name)
+    )
+    expect since.outgoing_calls("GET").is_empty()
+
+    _ = staff().delete("{day}/fillers")
+    expect staff().get("{day}/breaks/a").body == bare.body
+  })
+}
+
+test "a filler keeps its saved length until the list is saved again" {
+  with_server(() => {
+    _ = put_fillers(["p20"])
+    Peers.bodies["p20"] = `{"frames":250}`
+    _ = put_break("a", "18:00:00;00", 1800, [])
+    _ = put_break("b", "19:00:00;00", 1800, ["p20"])
+    packed = pack_day()
+    expect packed.int_at("breaks.0.fillers.0.frames") == 599
+    expect packed.int_at("breaks.1.placed.0.frames") == 300
+
+    _ = put_fillers(["p20"])
+    expect staff().get(day).int_at("breaks.0.fillers.0.frames") == 300
+  })
+}
+
+test "fillers rotate by their airings as fillers, and pending and failed breaks get none" {
+  with_server(() => {
+    _ = put_fillers(["p15", "q15", "tea"])
+    _ = put_break("sold", "10:00:00;00", 450, ["p15"])
+    _ = put_break("first", "11:00:00;00", 450, [])
+    _ = put_break("failed", "12:00:00;00", 900, ["nope"])
+    _ = put_break("second", "14:00:00;00", 450, [])
+    _ = put_break("third", "15:00:00;00", 900, [])
+    _ = put_break("fourth", "16:00:00;00", 1350, [])
+    _ = pack_day()
+    _ = put_break("pending", "13:00:00;00", 900, [])
+
+    shown = staff().get(day)
+    expect List.filled_by(7, at => filler_ids(shown, "breaks.{at}.").join(" "))
+      == ["", "p15", "", "", "q15", "tea p15", "q15 tea p15"]
+    expect shown.json_at("breaks.2.slate") == "null" and shown.json_at("breaks.3.slate") == "null"
+  })
+}
+
+test "every route shows a break with the same fillers" {
+  with_server(() => {
+    _ = put_fillers(["p15", "q15"])
+    _ = put_break("b", "19:00:00;00", 460, [])
+    _ = put_break("a", "18:00:00;00", 460, [])
+    packed = pack_day()
+    expect filler_ids(packed, "breaks.1.") == ["q15"] and staff().get(day).body == packed.body
+
+    expected = packed.json_at("breaks.1")
+    expect staff().get("{day}/breaks/b").body == expected
+    expect put_break("b", "19:00:00;00", 460, []).body == expected
+    expect pack_break("b").body == expected
+  })
+}
+
+test "a break is filled from the list that was saved while it was being packed" {
+  with_server(() => {
+    _ = put_fillers(["p20"])
+    _ = put_break("a", "18:00:00;00", 1800, ["soap"])
+    slow = interrupted(() => pack_break("a"), () => { _ = put_fillers(["p10"]) })
+    expect slow.status() == 200 and filler_ids(slow) == ["p10"]
+  })
+}
+
 // There's one schedule, which all staff share, so every "customer" is the same person.
 fn set_up_staff(name: Str) -> Customer {
   _ = put_break(name, "18:00:00;00", 1500, ["soap", "cars", "tea"])

@@ -58,7 +58,7 @@ fn pack_break(caller: Staff<Text>, request: Request, date: Date, id: BreakId) ->
       fail error.conflict("The break changed while it was being packed.", code: "changed")
     }
 
-    http.json_of(200, views.of_break(id, attempt))
+    http.json_of(200, views.of_break(state, date, id))
   })
 }
 

@@ -6,7 +6,7 @@ import server/http { Request, Response, SignedIn }
 import server/sheets
 import server/verbs { Verbs }
 import ./breaks { Break }
-import ./packing
+import ./packing { Spot }
 import ./state { database }
 import ./timecode { Timecode }
 import ./views { BreakView, DayView, PlacementView }
@@ -130,14 +130,14 @@ spec fn is_idle(row: Row, status: Str) -> Bool {
 }
 
 // A stored break has exactly one row for each requested spot, and no others.
-pub proof fn lists_each_spot_once(id: Str, stored: Break, spot: Text) {
-  claim rows_of(views.of_break(id, stored)).count(row => row[1] == spot)
+pub proof fn lists_each_spot_once(id: Str, stored: Break, ranked: List<Spot>?, spot: Text) {
+  claim rows_of(views.of_row(id, stored, ranked)).count(row => row[1] == spot)
     == if stored.spots.any(other => other == spot) { 1 } else { 0 }
 }
 
 // Its first rows air just as it was packed, and no other row has a timecode.
-pub proof fn airs_as_packed(id: Str, stored: Break) {
-  claim every at, row in rows_of(views.of_break(id, stored)) {
+pub proof fn airs_as_packed(id: Str, stored: Break, ranked: List<Spot>?) {
+  claim every at, row in rows_of(views.of_row(id, stored, ranked)) {
     match stored.outcome {
       :packed(spots) => if packing.pack(stored.slot, spots).placed.get(at) is some(placement) {
         row[1] == placement.spot.id and airs(row, placement.start, placement.frames)

@@ -25,9 +25,9 @@ fn show_day(_: SignedIn<Text>, request: Request, date: Date) -> DayView {
 }
 
 fn show_break(_: SignedIn<Text>, request: Request, date: Date, id: BreakId) -> BreakView {
-  claim if succeeds { views.of_break(id, _) returned result }
+  claim if succeeds { views.of_break(_, date, id) returned result }
 
-  database.read(request, state => views.of_break(id, error.found(state.breaks.get((date, id)))))
+  database.read(request, state => views.of_break(state, date, id))
 }
 
 data BreakBody is Json { start: Timecode, slot_frames: SlotFrames, spots: SpotList }
@@ -60,7 +60,8 @@ fn put_break(
   slot = body.slot()
   database.write(request, caller, (state, _) => {
     status: u16 = if state.breaks.has((date, id)) { 200 } else { 201 }
-    http.json_of(status, views.of_break(id, state.save_plan(date, id, slot, body.spots)))
+    _ = state.save_plan(date, id, slot, body.spots)
+    http.json_of(status, views.of_break(state, date, id))
   })
 }
 

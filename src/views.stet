@@ -1,8 +1,10 @@
 // The schedule as clients see it in JSON. Only this module can make or change a view, so its claims
 // cover whatever a route sends.
+import error
 import json { Json }
 import time { Date }
 import ./breaks { Break }
+import ./filling { Slate }
 import ./ids { SpotId }
 import ./ingest { Failure }
 import ./packing { Packing, Placement, Spot }
@@ -27,13 +29,17 @@ pub type BreakView {
   pub readonly spots: List<SpotId>,
   pub readonly status: Status = :pending,
   pub readonly placed: List<PlacementView> = [],
+  pub readonly fillers: List<PlacementView> = [],
+  pub readonly slate: SlateView? = none,
   pub readonly not_fitting: List<SpotId> = [],
   pub readonly failures: List<Failure> = [],
 }
 
-pub BreakView is Json
+pub BreakView is Json { writes_null = true }
 
 pub data PlacementView { spot: SpotId, start: Timecode, frames: Int, source_frames: Int }
+
+pub data SlateView { start: Timecode, frames: Int }
 
 pub type FillersView { pub readonly fillers: List<FillerView> }
 
@@ -61,7 +67,8 @@ pub fn of_day(state: State, date: Date) -> DayView {
   }
 
   claim every view in result.breaks {
-    state.breaks.row((date, view.id)) is some(row) and view == of_break(view.id, row)
+    state.breaks.row((date, view.id)) is some(row)
+      and any ranked: List<Spot>? { view == of_row(view.id, row, ranked) }
   }
 
   claim every at in 1..result.breaks.size {
@@ -73,12 +80,32 @@ pub fn of_day(state: State, date: Date) -> DayView {
       == (state.breaks.row((date, id)) is some(row) and row.outcome is not :packed(_))
   }
 
-  breaks = state.breaks_on(date).map(((id, row)) => of_break(id, row))
+  list = state.fillers_on(date).list
+  var breaks = List<BreakView>(), airings = Map<Text, Int>()
+  for (id, row) in state.breaks_on(date) {
+    view = of_row(id, row, list.map(fillers => filling.rank(fillers, airings)))
+    for filler in view.fillers { airings.increment(filler.spot) }
+    breaks.push(view)
+  }
+
   unpacked = breaks.filter(view => view.status != :packed).map(view => view.id)
   DayView { date, unpacked, breaks }
 }
 
-pub fn of_break(id: Str, row: Break) -> BreakView {
+// Fails with 404 if there's no such break.
+pub fn of_break(state: State, date: Date, id: Str) -> BreakView {
+  row = error.found(state.breaks.get((date, id)))
+  if row.outcome is not :packed(_) or state.fillers_on(date).list is none {
+    return of_row(id, row, ranked: none)
+  }
+
+  // Its fillers depend on those of the day's earlier breaks.
+  of_day(state, date).breaks.first_where(view => view.id == id)
+    else panic("a day has all its breaks")
+}
+
+// `ranked` has the day's fillers as they rank for this break, or is none if the day has no list.
+pub fn of_row(id: Str, row: Break, ranked: List<Spot>?) -> BreakView {
   claim result.id == id and result.spots == row.spots
   claim result.start.frame() == row.slot.start and result.slot_frames == row.slot.frames
 
@@ -120,6 +147,11 @@ pub fn of_break(id: Str, row: Break) -> BreakView {
       view.status = :packed
       view.placed = packed.placed.map(placement => of_placement(placement))
       view.not_fitting = packed.not_fitting.map(spot => spot.id)
+      if ranked is some(fillers) {
+        filled = filling.fill(row.slot, spots, fillers)
+        view.fillers = filled.fillers.map(placement => of_placement(placement))
+        view.slate = filled.slate.map(slate => of_slate(slate))
+      }
     }
     :failed(failures) => {
       view.status = :failed
@@ -137,6 +169,10 @@ fn of_placement(placement: Placement) -> PlacementView {
     frames: placement.frames,
     source_frames: placement.spot.source_frames,
   }
+}
+
+fn of_slate(slate: Slate) -> SlateView {
+  SlateView { start: Timecode.at(slate.start), frames: slate.frames }
 }
 
 pub spec fn BreakView.shows(self, packed: Packing) -> Bool {
