@@ -53,9 +53,9 @@ fn staff() -> TestClient {
   as_user("ann").with_header("authorization", "Bearer {staff_token}")
 }
 
-fn put_break(id: Str, starts: Str, frames: Int, spots: [Text]) -> Reply {
+fn put_break(id: Str, starts: Str, frames: Int, spots: [Text], on: Str = day) -> Reply {
   body = json.object().put("start", starts).put("slot_frames", frames).put("spots", spots)
-  staff().put("{day}/breaks/{id}", body.finish())
+  staff().put("{on}/breaks/{id}", body.finish())
 }
 
 test "a break survives a crash" {
@@ -897,6 +897,144 @@ test "a break is filled from the list that was saved while it was being packed" 
     _ = put_break("a", "18:00:00;00", 1800, ["soap"])
     slow = interrupted(() => pack_break("a"), () => { _ = put_fillers(["p10"]) })
     expect slow.status() == 200 and filler_ids(slow) == ["p10"]
+  })
+}
+
+// The playout list, without its headings.
+fn rows(on: Str = day) -> List<Text> {
+  playout_client().get("{on}/playout.csv").body.lines()[1..].map(line => copy line)
+}
+
+test "the playout list follows a day's fillers as its list and its breaks change" {
+  with_server(() => {
+    _ = put_break("a", "18:00:30;01", 1800, ["soap", "cars"])
+    _ = pack_break("a")
+    expect rows() == ["a,soap,placed,18:00:30;01,899,", "a,cars,not_fitting,,,"]
+
+    expect put_fillers(["p20", "p15", "q15"]).status() == 201
+    expect rows() == [
+      "a,soap,placed,18:00:30;01,899,",
+      "a,p15,filler,18:01:00;02,450,",
+      "a,q15,filler,18:01:15;02,449,",
+      "a,,slate,18:01:30;01,2,",
+      "a,cars,not_fitting,,,",
+    ]
+
+    _ = put_break("c", "20:00:00;00", 1798, ["soap"])
+    _ = put_break("b", "19:00:00;00", 1798, ["soap"])
+    _ = pack_day()
+    expect put_fillers(["p20", "p15", "q15", "p10"]).status() == 200
+    b = staff().get("{day}/breaks/b")
+    expect filler_ids(b) == ["p15", "q15"] and b.json_at("slate") == "null"
+    expect staff().get("{day}/breaks/c").json_at("slate") == "null"
+    expect rows() == [
+      "a,soap,placed,18:00:30;01,899,",
+      "a,p20,filler,18:01:00;02,600,",
+      "a,p10,filler,18:01:20;02,299,",
+      "a,,slate,18:01:30;01,2,",
+      "a,cars,not_fitting,,,",
+      "b,soap,placed,19:00:00;00,899,",
+      "b,p15,filler,19:00:29;29,450,",
+      "b,q15,filler,19:00:44;29,449,",
+      "c,soap,placed,20:00:00;00,899,",
+      "c,p20,filler,20:00:29;29,600,",
+      "c,p10,filler,20:00:49;29,299,",
+    ]
+
+    _ = put_break("a", "18:00:30;01", 1800, ["tea"])
+    rotated = rows()
+    expect rotated == [
+      "a,tea,pending,,,",
+      "b,soap,placed,19:00:00;00,899,",
+      "b,p20,filler,19:00:29;29,600,",
+      "b,p10,filler,19:00:49;29,299,",
+      "c,soap,placed,20:00:00;00,899,",
+      "c,p15,filler,20:00:29;29,450,",
+      "c,q15,filler,20:00:44;29,449,",
+    ]
+
+    list = saved_fillers().body
+    set_peer("feed", :down, optional: true)  // Nothing should call it.
+    kill()
+    start([])
+    expect rows() == rotated
+
+    set_peer("feed", :ok)
+    refused = put_fillers(["p10", "nope"])
+    expect refused.status() == 502 and refused.int_at("failures.size") == 1
+    expect refused.text_at("failures.0.spot") == "nope"
+    expect refused.text_at("failures.0.problem") == "unknown_spot"
+    expect put_fillers(["p10", "p10"]).status() == 400
+    expect put_fillers(own_spots("promo", 21)).status() == 400
+    expect playout_client().put("{day}/fillers", `{"fillers":["p10"]}`).status() == 403
+    expect rows() == rotated and saved_fillers().body == list
+  })
+}
+
+test "each day has its own fillers, an empty list means slate alone, and no list means neither" {
+  with_server(() => {
+    _ = put_fillers(["p20", "tea"])
+    _ = put_break("a", "18:00:00;00", 1800, ["soap"])
+    _ = pack_day()
+    first_day = rows()
+
+    on = "/days/2027-03-03"
+    expect put_fillers(["tea", "p10", "p20"], on).status() == 201
+    _ = put_break("a", "06:00:00;00", 899, ["tea"], on)
+    _ = put_break("b", "07:00:00;00", 1049, [], on)
+    _ = staff().post("{on}/pack", "")
+    expect rows() == first_day
+    expect rows(on) == [
+      "a,tea,placed,06:00:00;00,450,",
+      "a,p10,filler,06:00:15;00,299,",
+      "a,,slate,06:00:24;29,150,",
+      "b,tea,filler,07:00:00;00,450,",
+      "b,p20,filler,07:00:15;00,599,",
+    ]
+
+    expect put_fillers([], on).status() == 200
+    expect rows(on) == [
+      "a,tea,placed,06:00:00;00,450,", "a,,slate,06:00:15;00,449,", "b,,slate,07:00:00;00,1049,",
+    ]
+
+    slow = interrupted(
+      () => put_fillers(["p10"], on),
+      () => { expect staff().delete("{on}/fillers").status() == 204 },
+    )
+
+    expect slow.status() == 409 and staff().get("{on}/fillers").status() == 404
+    expect rows(on) == ["a,tea,placed,06:00:00;00,450,"] and rows() == first_day
+  })
+}
+
+test "whatever fails while fillers are saved, the whole day follows the old list or the new one" {
+  with_server(() => {
+    put_two_breaks()
+    _ = pack_day()
+    _ = put_fillers(["p20", "p10"])
+    with_new = rows()
+    _ = put_fillers(["p15"])
+    with_old = rows()
+
+    reply = simulate(() => put_fillers(["p20", "p10"]))
+    is_new = saved_fillers().text_at("fillers.0.spot") == "p20"
+    expect rows() == if is_new { with_new } else { with_old }
+    if reply.end is :status(200) { expect is_new }
+  })
+}
+
+test "a list that's downloaded while fillers are saved has the old ones or the new ones" {
+  with_server(() => {
+    put_two_breaks()
+    _ = pack_day()
+    _ = put_fillers(["p15"])
+    with_old = rows()
+    (_, during) = simulate(only: [], () => {
+      tasks.all(() => put_fillers(["p20", "p10"]), () => List.filled_by(4, _ => rows()))
+    })
+
+    with_new = rows()
+    expect with_new != with_old and during.all(list => list == with_old or list == with_new)
   })
 }
 

@@ -1,5 +1,5 @@
 // The day as a CSV playout list. Every requested spot has a row, so that a break that couldn't be
-// packed shows up in the list, but only a spot that airs has a start and a length.
+// packed shows up in the list, but only what airs has a start and a length.
 import csv
 import time { Date }
 import server/http { Request, Response, SignedIn }
@@ -9,7 +9,7 @@ import ./breaks { Break }
 import ./packing { Spot }
 import ./state { database }
 import ./timecode { Timecode }
-import ./views { BreakView, DayView, PlacementView }
+import ./views { BreakView, DayView }
 
 pub fn add_routes(edit router: http.Router<Text>) {
   router.read("GET /days/:date/playout.csv", download)
@@ -68,7 +68,7 @@ fn write_rows(edit sheet: csv.Writer, rows: [Row], written: ProofOnly<List<Row>>
 fn rows_of(view: BreakView) -> List<Row> {
   claim every row in result { row.size == 6 and row[0] == view.id }
   claim every spot: Text {
-    result.count(row => row[1] == spot)
+    result.count(row => row[1] == spot and not is_filling(row))
       == if view.status == :packed {
         view.placed.count(placed => placed.spot == spot)
           + view.not_fitting.count(other => other == spot)
@@ -81,14 +81,22 @@ fn rows_of(view: BreakView) -> List<Row> {
     if view.status != :packed {
       is_idle(row, view.status.name)
     } else if view.placed.get(at) is some(placed) {
-      row[1] == placed.spot and airs(row, placed.start.frame(), placed.frames)
+      airs(row, placed.spot, "placed", placed.start.frame(), placed.frames)
+    } else if view.fillers.get(at - view.placed.size) is some(filler) {
+      airs(row, filler.spot, "filler", filler.start.frame(), filler.frames)
+    } else if at == view.placed.size + view.fillers.size and view.slate is some(slate) {
+      airs(row, "", "slate", slate.start.frame(), slate.frames)
     } else {
       is_idle(row, "not_fitting")
     }
   }
 
   match view.status {
-    :packed => view.placed.map(placed => airing_row(view.id, placed))
+    :packed => view.placed.map(
+      each => airing_row(view.id, each.spot, "placed", each.start, each.frames)
+    )
+      + view.fillers.map(each => airing_row(view.id, each.spot, "filler", each.start, each.frames))
+      + slate_rows(view)
       + view.not_fitting.map(spot => idle_row(view.id, spot, "not_fitting", ""))
     :pending | :failed => view.spots.map(spot => {
       failure = view.failures.first_where(failure => failure.spot == spot)
@@ -97,11 +105,15 @@ fn rows_of(view: BreakView) -> List<Row> {
   }
 }
 
-fn airing_row(id: Str, placed: PlacementView) -> Row {
-  claim result.size == 6 and result[0] == id and result[1] == placed.spot
-  claim airs(result, placed.start.frame(), placed.frames)
+fn slate_rows(view: BreakView) -> List<Row> {
+  slate = view.slate else return []
+  [airing_row(view.id, "", "slate", slate.start, slate.frames)]
+}
 
-  [id, placed.spot, "placed", "{placed.start}", "{placed.frames}", ""]
+fn airing_row(id: Str, spot: Str, status: Str, start: Timecode, frames: Int) -> Row {
+  claim airs(result, spot, status, start.frame(), frames) and result[0] == id
+
+  [id, spot, status, "{start}", "{frames}", ""]
 }
 
 fn idle_row(id: Str, spot: Str, status: Str, problem: Str) -> Row {
@@ -118,9 +130,10 @@ spec fn holds(sheet: csv.Writer, table: [Row]) -> Bool {
 }
 
 // Whether a playout system would air this row from `start`, for this many frames.
-spec fn airs(row: Row, start: Int, frames: Int) -> Bool {
+spec fn airs(row: Row, spot: Str, status: Str, start: Int, frames: Int) -> Bool {
   row.size == 6
-    and row[2] == "placed"
+    and row[1] == spot
+    and row[2] == status
     and Timecode.read(row[3])?.frame() == start
     and row[4].to_int() == frames
 }
@@ -129,20 +142,24 @@ spec fn is_idle(row: Row, status: Str) -> Bool {
   row.size == 6 and row[2] == status and row[3] == "" and row[4] == ""
 }
 
-// A stored break has exactly one row for each requested spot, and no others.
+spec fn is_filling(row: Row) -> Bool { row.size == 6 and (row[2] == "filler" or row[2] == "slate") }
+
+// Apart from its fillers and slate, a stored break has exactly one row for each requested spot, and
+// no others.
 pub proof fn lists_each_spot_once(id: Str, stored: Break, ranked: List<Spot>?, spot: Text) {
-  claim rows_of(views.of_row(id, stored, ranked)).count(row => row[1] == spot)
+  claim rows_of(views.of_row(id, stored, ranked))
+      .count(row => row[1] == spot and not is_filling(row))
     == if stored.spots.any(other => other == spot) { 1 } else { 0 }
 }
 
-// Its first rows air just as it was packed, and no other row has a timecode.
+// Its first rows air just as it was packed, and no other row has a timecode but fillers and slate.
 pub proof fn airs_as_packed(id: Str, stored: Break, ranked: List<Spot>?) {
   claim every at, row in rows_of(views.of_row(id, stored, ranked)) {
     match stored.outcome {
       :packed(spots) => if packing.pack(stored.slot, spots).placed.get(at) is some(placement) {
-        row[1] == placement.spot.id and airs(row, placement.start, placement.frames)
+        airs(row, placement.spot.id, "placed", placement.start, placement.frames)
       } else {
-        is_idle(row, "not_fitting")
+        is_idle(row, "not_fitting") or (ranked is not none and is_filling(row))
       }
       :failed(_) => is_idle(row, "failed")
       :pending => is_idle(row, "pending")
