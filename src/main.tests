@@ -7,6 +7,7 @@ import server/scenarios {
   FakeResponse, PeerRequest, Peers, Reply, TestClient, anonymous, as_user, checkpoint, kill,
   peer_address, run_command, set_peer, start, wait,
 }
+import ./day_model { Clip, Plan, model_rows, spots_of }
 
 // The ingest feed on a good day: what it sends for each spot that it knows. It doesn't answer in
 // time about a spot whose id begins with "hung".
@@ -1004,6 +1005,35 @@ test "each day has its own fillers, an empty list means slate alone, and no list
 
     expect slow.status() == 409 and staff().get("{on}/fillers").status() == 404
     expect rows(on) == ["a,tea,placed,06:00:00;00,450,"] and rows() == first_day
+  })
+}
+
+// Has the feed give these lengths from now on, and returns their ids.
+fn stock_feed(clips: [Clip]) -> List<Text> {
+  spots = spots_of(clips)
+  for spot in spots {
+    Peers.bodies[spot.id] = json.object().put("frames", spot.source_frames).finish()
+  }
+
+  spots.map(spot => "{spot.id}")
+}
+
+test "any day's playout list agrees with a model that tries every set of fillers" (
+  plans: [Plan; 10],
+  fillers: [Clip; 8],
+) {
+  set_time_limit(120s)
+  with_server(() => {
+    expect put_fillers(stock_feed(fillers)).status() == 201
+    var breaks = List<(Text, Int, Plan)>()
+    for at, plan in plans {
+      id = "{9 - at}"  // These sort the other way from the breaks' starts.
+      _ = put_break(id, "00:00:0{at};00", plan.frames, stock_feed(plan.clips))
+      if plan.is_packed { _ = pack_break(id) }
+      breaks.push((id, 30 * at, plan))
+    }
+
+    expect rows() == model_rows(breaks, spots_of(fillers))
   })
 }
 
