@@ -8,6 +8,7 @@ import sys
 import threading
 
 DAY = "/days/2027-03-02"
+FRAMES_PER_DAY = 2_589_408
 TOKEN = "a-token-for-traffic-staff"
 PORT = int(os.environ["PORT"])
 FEED_PORT = PORT + 1
@@ -30,6 +31,13 @@ class FeedServer(socketserver.ThreadingTCPServer):
         # The server hangs up on a call that it has given up on.
         if not isinstance(sys.exc_info()[1], ConnectionError):
             super().handle_error(request, address)
+
+
+def frame_of(timecode):
+    hours, minutes, seconds, frames = map(int, timecode.replace(";", ":").split(":"))
+    assert minutes % 10 == 0 or seconds > 0 or frames >= 2, f"{timecode} is a dropped label"
+    minutes += 60 * hours
+    return (minutes * 60 + seconds) * 30 + frames - 2 * (minutes - minutes // 10)
 
 
 def length_reply(frames):

@@ -6,7 +6,7 @@ import json
 import time
 from fractions import Fraction
 
-from harness import call, length_reply, start_feed, start_server
+from harness import call, frame_of, length_reply, start_feed, start_server
 
 BREAKS, SPOTS_PER_BREAK, SLOT_FRAMES = 500, 100, 3500
 
@@ -17,13 +17,6 @@ def spot_ids(number):
 
 def source_frames(spot):
     return 1 + int(spot) * 7919 % 61
-
-
-def frame_of(timecode):
-    hours, minutes, seconds, frames = map(int, timecode.replace(";", ":").split(":"))
-    assert minutes % 10 == 0 or seconds > 0 or frames >= 2, f"{timecode} is a dropped label"
-    minutes += 60 * hours
-    return (minutes * 60 + seconds) * 30 + frames - 2 * (minutes - minutes // 10)
 
 
 def start_of(number):
