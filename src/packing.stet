@@ -133,16 +133,16 @@ proof fn first_come_keeps_order(slot: Slot, spots: [Spot], first: Int, second: I
   }
 }
 
-spec fn spots_in(placed: [Placement]) -> [Spot] { placed.map(placement => placement.spot) }
+pub spec fn spots_in(placed: [Placement]) -> [Spot] { placed.map(placement => placement.spot) }
 
-spec fn aired(placed: [Placement]) -> Int { placed.sum(placement => placement.frames) }
+pub spec fn aired(placed: [Placement]) -> Int { placed.sum(placement => placement.frames) }
 
-spec fn sourced(placed: [Placement]) -> Int {
+pub spec fn sourced(placed: [Placement]) -> Int {
   placed.sum(placement => placement.spot.source_frames)
 }
 
 // The exact total is source_frames / 25 seconds, at 30000 / 1001 frames a second. Both sides are
 // multiplied by 25 * 1001, to keep to whole numbers.
-spec fn is_within_half_a_frame(broadcast_frames: Int, source_frames: Int) -> Bool {
+pub spec fn is_within_half_a_frame(broadcast_frames: Int, source_frames: Int) -> Bool {
   2 * (broadcast_frames * 25 * 1001 - source_frames * 30_000).abs() <= 25 * 1001
 }
