@@ -10,7 +10,7 @@ import ./breaks { has_no_repeats }
 import ./fillers { FillerList, max_fillers }
 import ./ids { SpotId }
 import ./ingest { Failure, Feed }
-import ./state { database }
+import ./state { State, database }
 import ./views { FillersView }
 
 pub fn add_routes(edit router: http.Router<Text>) {
@@ -34,6 +34,17 @@ data FillersBody is Json { fillers: FillerIds }
 data FeedError is Json { error: Text, message: Text, failures: List<Failure> }
 
 fn put_fillers(caller: Staff<Text>, request: Request, date: Date, body: FillersBody) -> Response {
+  // What's saved is the list that was sent, with the lengths that the feed gave this request.
+  claim before State.save_fillers(_, saved_date, list, _) {
+    saved_date == date
+      and list.map(filler => filler.id) == body.fillers
+      and any Feed.measure(_, _) returned survey {
+        every filler in list {
+          survey.answers.get(filler.id) == some(:length(filler.source_frames))
+        }
+      }
+  }
+
   seen_revision = database.read(request, state => state.fillers_on(date).revision)
   survey = settings.Given<Feed>.get().measure(body.fillers)
   (measured, failures) = ingest.split_answers(body.fillers, survey.answers)
@@ -51,6 +62,8 @@ fn put_fillers(caller: Staff<Text>, request: Request, date: Date, body: FillersB
 }
 
 fn delete_fillers(caller: Staff<Text>, request: Request, date: Date) -> Response {
+  claim before State.delete_fillers(_, deleted_date) { deleted_date == date }
+
   database.write(request, caller, (state, _) => {
     state.delete_fillers(date)
     http.empty(204)

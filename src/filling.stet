@@ -1,6 +1,6 @@
 // Fills what a break's spots leave of its slot, with fillers and then the slate.
 import ./choosing { among, length_of }
-import ./fillers { FillerList, max_fillers }
+import ./fillers { FillerList }
 import ./packing {
   Placement, Spot, aired, is_within_half_a_frame, nearest_broadcast_frames, sourced, spots_in,
 }
@@ -13,13 +13,19 @@ pub data Slate { start: DayFrame, frames: Int }
 pub data Filling { fillers: List<Placement>, slate: Slate? }
 
 // Puts first the fillers that have aired least, so that they rotate. Ties keep the list's order.
-pub fn rank(list: FillerList, airings: Map<Text, Int>) -> List<Spot> {
+pub fn rank(list: FillerList, airings: Map<Text, Int>) -> FillerList {
+  claim is_permutation(result, list)
+  claim every at in 1..result.size {
+    first = airings.get(result[at - 1].id) else 0
+    second = airings.get(result[at].id) else 0
+    first < second or (first == second and appears_before(list, result[at - 1], result[at]))
+  }
+
   list.sorted_by(filler => airings.get(filler.id) else 0)
 }
 
 // Returns what airs after `packing.pack(slot, spots)`. `ranked` has the day's fillers, best first.
-pub fn fill(slot: Slot, spots: [Spot], ranked: [Spot]) -> Filling {
-  require ranked.size <= max_fillers
+pub fn fill(slot: Slot, spots: [Spot], ranked: FillerList) -> Filling {
   spec before = packing.pack(slot, spots).placed
 
   // After every filler, the frames aired are within half a frame of the exact total.
@@ -78,7 +84,7 @@ pub fn fill(slot: Slot, spots: [Spot], ranked: [Spot]) -> Filling {
   Filling { fillers: airing, slate }
 }
 
-fn allowed_in(spots: [Spot], ranked: [Spot]) -> List<Spot> {
+fn allowed_in(spots: [Spot], ranked: FillerList) -> List<Spot> {
   ranked.filter(filler => not spots.any(spot => spot.id == filler.id))
 }
 
@@ -86,9 +92,7 @@ fn allowed_in(spots: [Spot], ranked: [Spot]) -> List<Spot> {
 fn longest_source_frames(slot: Slot) -> Int { (slot.frames * 1001 + 500) / 1200 }
 
 // No frame is dead air or airs twice, and nothing airs outside the slot.
-pub proof fn each_frame_airs_once(slot: Slot, spots: [Spot], ranked: [Spot], frame: Int) {
-  require ranked.size <= max_fillers
-
+pub proof fn each_frame_airs_once(slot: Slot, spots: [Spot], ranked: FillerList, frame: Int) {
   spec filled = fill(slot, spots, ranked)
   claim airing_at(packing.pack(slot, spots).placed, frame)
       + airing_at(filled.fillers, frame)
@@ -105,12 +109,11 @@ pub proof fn each_frame_airs_once(slot: Slot, spots: [Spot], ranked: [Spot], fra
 }
 
 // A break airs a filler once at most, in rank order.
-pub proof fn airs_in_rank_order(slot: Slot, spots: [Spot], ranked: [Spot]) {
-  require ranked.size <= max_fillers, ranked.all_distinct(filler => filler.id)
-
+pub proof fn airs_in_rank_order(slot: Slot, spots: [Spot], ranked: FillerList) {
   spec chosen = spots_in(fill(slot, spots, ranked).fillers)
   claim chosen == among(allowed_in(spots, ranked), chosen)
 
+  has_distinct_ids(ranked)
   choosing.keeps_rank_order(
     allowed_in(spots, ranked),
     longest_source_frames(slot) - sourced(packing.pack(slot, spots).placed),
@@ -121,11 +124,11 @@ pub proof fn airs_in_rank_order(slot: Slot, spots: [Spot], ranked: [Spot]) {
 pub proof fn leaves_fewest_frames(
   slot: Slot,
   spots: [Spot],
-  ranked: [Spot],
+  ranked: FillerList,
   set: [Spot],
   over: Int,
 ) {
-  require ranked.size <= max_fillers, over >= 0, would_leave(slot, spots, ranked, set, over)
+  require over >= 0, would_leave(slot, spots, ranked, set, over)
   claim (fill(slot, spots, ranked).slate?.frames else 0) <= over
 
   placed = packing.pack(slot, spots).placed
@@ -147,12 +150,10 @@ pub proof fn leaves_fewest_frames(
 
 // If another set leaves as few, the best-ranked filler that only one of the two has is the chosen
 // set's.
-pub proof fn ties_go_by_rank(slot: Slot, spots: [Spot], ranked: [Spot], set: [Spot], at: Int) {
+pub proof fn ties_go_by_rank(slot: Slot, spots: [Spot], ranked: FillerList, set: [Spot], at: Int) {
   spec allowed = allowed_in(spots, ranked)
 
-  require ranked.size <= max_fillers,
-    ranked.all_distinct(filler => filler.id),
-    0 <= at < allowed.size
+  require 0 <= at < allowed.size
 
   spec filled = fill(slot, spots, ranked)
 
@@ -170,6 +171,7 @@ pub proof fn ties_go_by_rank(slot: Slot, spots: [Spot], ranked: [Spot], set: [Sp
     sourced(placed) + length_of(spots_in(filled.fillers)),
   )
   prove length_of(among(allowed, set)) == length_of(spots_in(filled.fillers))
+  has_distinct_ids(ranked)
   choosing.wins_ties(
     allowed,
     longest_source_frames(slot) - sourced(packing.pack(slot, spots).placed),
@@ -179,7 +181,7 @@ pub proof fn ties_go_by_rank(slot: Slot, spots: [Spot], ranked: [Spot], set: [Sp
 }
 
 // Whether the break would end `over` frames early, if it aired those of `set` that it may.
-spec fn would_leave(slot: Slot, spots: [Spot], ranked: [Spot], set: [Spot], over: Int) -> Bool {
+spec fn would_leave(slot: Slot, spots: [Spot], ranked: FillerList, set: [Spot], over: Int) -> Bool {
   allowed = ranked.filter(filler => not spots.any(spot => spot.id == filler.id))
   is_within_half_a_frame(
     slot.frames - over,
@@ -209,3 +211,5 @@ proof fn longer_airs_longer(frames: Int, source: Int, other_frames: Int, other_s
   claim (frames < other_frames) == (source < other_source)
     and (frames > other_frames) == (source > other_source)
 }
+
+proof fn has_distinct_ids(list: FillerList) { claim list.all_distinct(filler => filler.id) }

@@ -2,7 +2,7 @@ import ./packing { SourceFrames }
 
 fn spot(id: Str, source_frames: SourceFrames) -> Spot { Spot { id, source_frames } }
 
-fn fill_frames(frames: Int, spots: [Spot], ranked: [Spot]) -> Filling {
+fn fill_frames(frames: Int, spots: [Spot], ranked: FillerList) -> Filling {
   fill(Slot { start: 100, frames }, spots, ranked)
 }
 

@@ -6,10 +6,12 @@ import server/http { Request, Response, SignedIn }
 import server/sheets
 import server/verbs { Verbs }
 import ./breaks { Break }
+import ./fillers { FillerList }
+import ./filling
 import ./packing { Spot }
 import ./state { database }
 import ./timecode { Timecode }
-import ./views { BreakView, DayView }
+import ./views { BreakView, DayView, PlacementView }
 
 pub fn add_routes(edit router: http.Router<Text>) {
   router.read("GET /days/:date/playout.csv", download)
@@ -77,6 +79,15 @@ fn rows_of(view: BreakView) -> List<Row> {
       }
   }
 
+  // A packed break has a row for each thing that airs.
+  claim if view.status == :packed {
+    result.size
+      == view.placed.size
+        + view.fillers.size
+        + (if view.slate is none { 0 } else { 1 })
+        + view.not_fitting.size
+  }
+
   claim every at, row in result {
     if view.status != :packed {
       is_idle(row, view.status.name)
@@ -92,17 +103,35 @@ fn rows_of(view: BreakView) -> List<Row> {
   }
 
   match view.status {
-    :packed => view.placed.map(
-      each => airing_row(view.id, each.spot, "placed", each.start, each.frames)
-    )
-      + view.fillers.map(each => airing_row(view.id, each.spot, "filler", each.start, each.frames))
-      + slate_rows(view)
-      + view.not_fitting.map(spot => idle_row(view.id, spot, "not_fitting", ""))
+    :packed => {
+      placed = airing_rows(view.id, view.placed, "placed")
+      filled = airing_rows(view.id, view.fillers, "filler") + slate_rows(view)
+      left_out = view.not_fitting.map(spot => idle_row(view.id, spot, "not_fitting", ""))
+      prove every spot: Text {
+        filled.count(row => row[1] == spot and not is_filling(row)) == 0
+      }
+
+      prove every spot: Text {
+        placed.count(row => row[1] == spot and not is_filling(row))
+          == view.placed.count(each => each.spot == spot)
+      }
+
+      prove every spot: Text {
+        left_out.count(row => row[1] == spot and not is_filling(row))
+          == view.not_fitting.count(other => other == spot)
+      }
+
+      placed + filled + left_out
+    }
     :pending | :failed => view.spots.map(spot => {
       failure = view.failures.first_where(failure => failure.spot == spot)
       idle_row(view.id, spot, view.status.name, failure?.problem.name else "")
     })
   }
+}
+
+fn airing_rows(id: Str, placements: [PlacementView], status: Str) -> List<Row> {
+  placements.map(each => airing_row(id, each.spot, status, each.start, each.frames))
 }
 
 fn slate_rows(view: BreakView) -> List<Row> {
@@ -146,14 +175,14 @@ spec fn is_filling(row: Row) -> Bool { row.size == 6 and (row[2] == "filler" or 
 
 // Apart from its fillers and slate, a stored break has exactly one row for each requested spot, and
 // no others.
-pub proof fn lists_each_spot_once(id: Str, stored: Break, ranked: List<Spot>?, spot: Text) {
+pub proof fn lists_each_spot_once(id: Str, stored: Break, ranked: FillerList?, spot: Text) {
   claim rows_of(views.of_row(id, stored, ranked))
       .count(row => row[1] == spot and not is_filling(row))
     == if stored.spots.any(other => other == spot) { 1 } else { 0 }
 }
 
 // Its first rows air just as it was packed, and no other row has a timecode but fillers and slate.
-pub proof fn airs_as_packed(id: Str, stored: Break, ranked: List<Spot>?) {
+pub proof fn airs_as_packed(id: Str, stored: Break, ranked: FillerList?) {
   claim every at, row in rows_of(views.of_row(id, stored, ranked)) {
     match stored.outcome {
       :packed(spots) => if packing.pack(stored.slot, spots).placed.get(at) is some(placement) {
@@ -164,5 +193,34 @@ pub proof fn airs_as_packed(id: Str, stored: Break, ranked: List<Spot>?) {
       :failed(_) => is_idle(row, "failed")
       :pending => is_idle(row, "pending")
     }
+  }
+}
+
+// On a day with a list, the rows after those air just as it was filled.
+pub proof fn airs_as_filled(id: Str, stored: Break, spots: List<Spot>, ranked: FillerList) {
+  require stored.outcome is :packed(measured) and measured == spots
+
+  spec rows = rows_of(views.of_row(id, stored, ranked))
+  spec filled = filling.fill(stored.slot, spots, ranked)
+  spec first = packing.pack(stored.slot, spots).placed.size
+  spec end = first + filled.fillers.size
+  claim rows.size >= end + if filled.slate is none { 0 } else { 1 }
+  claim every at, filler in filled.fillers {
+    airs(rows[first + at], filler.spot.id, "filler", filler.start, filler.frames)
+  }
+
+  claim every at in end..rows.size {
+    if at == end and filled.slate is some(slate) {
+      airs(rows[at], "", "slate", slate.start, slate.frames)
+    } else {
+      is_idle(rows[at], "not_fitting")
+    }
+  }
+}
+
+// No filler or slate row names one of the break's requested spots.
+pub proof fn fills_with_no_requested_spot(id: Str, stored: Break, ranked: FillerList?) {
+  claim every row in rows_of(views.of_row(id, stored, ranked)) {
+    if is_filling(row) { not stored.spots.any(spot => spot == row[1]) }
   }
 }

@@ -4,7 +4,8 @@ import error
 import json { Json }
 import time { Date }
 import ./breaks { Break }
-import ./filling { Slate }
+import ./fillers { FillerList }
+import ./filling { Filling, Slate }
 import ./ids { SpotId }
 import ./ingest { Failure }
 import ./packing { Packing, Placement, Spot }
@@ -48,6 +49,11 @@ pub FillersView is Json
 pub data FillerView { spot: SpotId, source_frames: Int }
 
 pub fn of_fillers(list: [Spot]) -> FillersView {
+  claim result.fillers.size == list.size and every at, filler in list {
+    result.fillers[at].spot == filler.id
+      and result.fillers[at].source_frames == filler.source_frames
+  }
+
   FillersView {
     fillers: list.map(filler => FillerView {
       spot: filler.id,
@@ -66,9 +72,9 @@ pub fn of_day(state: State, date: Date) -> DayView {
     }
   }
 
-  claim every view in result.breaks {
+  claim every at, view in result.breaks {
     state.breaks.row((date, view.id)) is some(row)
-      and any ranked: List<Spot>? { view == of_row(view.id, row, ranked) }
+      and view.is_shown_after(result.breaks[..at], row, state.fillers_on(date).list)
   }
 
   claim every at in 1..result.breaks.size {
@@ -80,20 +86,58 @@ pub fn of_day(state: State, date: Date) -> DayView {
       == (state.breaks.row((date, id)) is some(row) and row.outcome is not :packed(_))
   }
 
-  list = state.fillers_on(date).list
-  var breaks = List<BreakView>(), airings = Map<Text, Int>()
-  for (id, row) in state.breaks_on(date) {
-    view = of_row(id, row, list.map(fillers => filling.rank(fillers, airings)))
-    for filler in view.fillers { airings.increment(filler.spot) }
-    breaks.push(view)
-  }
-
+  breaks = of_rows(state.breaks_on(date), state.fillers_on(date).list)
   unpacked = breaks.filter(view => view.status != :packed).map(view => view.id)
   DayView { date, unpacked, breaks }
 }
 
+// Shows a day's breaks in turn, and rotates the fillers through them.
+fn of_rows(rows: [(Text, Break)], list: FillerList?) -> List<BreakView> {
+  claim result.size == rows.size
+  claim every at, view in result {
+    view.id == rows[at].0
+      and view.start.frame() == rows[at].1.slot.start
+      and (view.status == :packed) == (rows[at].1.outcome is :packed(_))
+  }
+
+  claim every at, view in result { view.is_shown_after(result[..at], rows[at].1, list) }
+
+  var breaks = List<BreakView>(), airings = Map<Text, Int>()
+  for at, (id, row) in rows {
+    invariant breaks.size == at
+    invariant every i, view in breaks { view.is_shown_after(breaks[..i], rows[i].1, list) }
+    invariant every spot: Text { (airings.get(spot) else 0) == airings_in(breaks, spot) }
+
+    ranked = list.map(fillers => filling.rank(fillers, airings))
+    prove is_ranking(ranked, list, earlier: breaks)
+    view = of_row(id, row, ranked)
+    prove view.is_shown_after(breaks, row, list)
+    for done, filler in view.fillers {
+      invariant every spot: Text {
+        (airings.get(spot) else 0)
+          == airings_in(breaks, spot) + view.fillers[..done].count(each => each.spot == spot)
+      }
+
+      airings.get_or_insert(filler.spot, 0) += 1
+    }
+
+    breaks.push(view)
+  }
+
+  breaks
+}
+
 // Fails with 404 if there's no such break.
 pub fn of_break(state: State, date: Date, id: Str) -> BreakView {
+  // A break is shown alone just as it is in its day.
+  claim succeeds == (state.breaks.row((date, id)) is not none)
+  claim if succeeds { result.id == id }
+  claim if of_day(state, date) returns day {
+    every view in day.breaks {
+      if view.id == id { succeeds and view == result }
+    }
+  }
+
   row = error.found(state.breaks.get((date, id)))
   if row.outcome is not :packed(_) or state.fillers_on(date).list is none {
     return of_row(id, row, ranked: none)
@@ -105,7 +149,7 @@ pub fn of_break(state: State, date: Date, id: Str) -> BreakView {
 }
 
 // `ranked` has the day's fillers as they rank for this break, or is none if the day has no list.
-pub fn of_row(id: Str, row: Break, ranked: List<Spot>?) -> BreakView {
+pub fn of_row(id: Str, row: Break, ranked: FillerList?) -> BreakView {
   claim result.id == id and result.spots == row.spots
   claim result.start.frame() == row.slot.start and result.slot_frames == row.slot.frames
 
@@ -123,6 +167,15 @@ pub fn of_row(id: Str, row: Break, ranked: List<Spot>?) -> BreakView {
       and result.placed == []
       and result.not_fitting == []
   }
+
+  // It only has fillers or a slate if it's packed and its day has a list.
+  claim if row.outcome is :packed(spots) and ranked is some(fillers) {
+    result.shows_filling(filling.fill(row.slot, spots, fillers))
+  } else {
+    result.fillers == [] and result.slate is none
+  }
+
+  claim every filler in result.fillers { not row.spots.any(spot => spot == filler.spot) }
 
   // A packed break has each requested spot exactly once, and no other.
   claim if result.status == :packed {
@@ -147,6 +200,17 @@ pub fn of_row(id: Str, row: Break, ranked: List<Spot>?) -> BreakView {
       view.status = :packed
       view.placed = packed.placed.map(placement => of_placement(placement))
       view.not_fitting = packed.not_fitting.map(spot => spot.id)
+      prove every spot: Text {
+        view.placed.count(placed => placed.spot == spot)
+            + view.not_fitting.count(other => other == spot)
+          == spots.count(each => each.id == spot)
+      }
+
+      prove every spot: Text {
+        spots.count(each => each.id == spot)
+          == if row.spots.any(other => other == spot) { 1 } else { 0 }
+      }
+
       if ranked is some(fillers) {
         filled = filling.fill(row.slot, spots, fillers)
         view.fillers = filled.fillers.map(placement => of_placement(placement))
@@ -177,17 +241,54 @@ fn of_slate(slate: Slate) -> SlateView {
 
 pub spec fn BreakView.shows(self, packed: Packing) -> Bool {
   @not_fitting == packed.not_fitting.map(spot => spot.id)
-    and @placed.size == packed.placed.size
-    and every at, placement in packed.placed {
-      @placed[at].spot == placement.spot.id
-        and @placed[at].start.frame() == placement.start
-        and @placed[at].frames == placement.frames
-        and @placed[at].source_frames == placement.spot.source_frames
-    }
+    and show_placements(@placed, packed.placed)
+}
+
+pub spec fn BreakView.shows_filling(self, filled: Filling) -> Bool {
+  show_placements(@fillers, filled.fillers)
+    and @slate?.start.frame() == filled.slate?.start
+    and @slate?.frames == filled.slate?.frames
+}
+
+spec fn show_placements(shown: [PlacementView], placed: [Placement]) -> Bool {
+  shown.size == placed.size and every at, placement in placed {
+    shown[at].spot == placement.spot.id
+      and shown[at].start.frame() == placement.start
+      and shown[at].frames == placement.frames
+      and shown[at].source_frames == placement.spot.source_frames
+  }
+}
+
+// Whether this shows `row`, with the day's fillers as they rank after the `earlier` breaks.
+spec fn BreakView.is_shown_after(
+  self,
+  earlier: [BreakView],
+  row: Break,
+  list: FillerList?,
+) -> Bool {
+  any ranked: FillerList? {
+    is_ranking(ranked, list, earlier) and self == of_row(@id, row, ranked)
+  }
+}
+
+// Fillers that have aired less come first, and those that tie keep the list's order.
+spec fn is_ranking(ranked: FillerList?, list: FillerList?, earlier: [BreakView]) -> Bool {
+  saved = list else return ranked is none
+  order = ranked else return false
+  is_permutation(order, saved) and every at in 1..order.size {
+    first = airings_in(earlier, order[at - 1].id)
+    second = airings_in(earlier, order[at].id)
+    first < second or (first == second and appears_before(saved, order[at - 1], order[at]))
+  }
+}
+
+spec fn airings_in(breaks: [BreakView], spot: Str) -> Int {
+  breaks.sum(view => view.fillers.count(filler => filler.spot == spot))
 }
 
 // A client that reads the JSON gets just what the view holds.
-pub proof fn json_reads_back(day: DayView, view: BreakView) {
+pub proof fn json_reads_back(day: DayView, view: BreakView, fillers: FillersView) {
+  claim json.try_decode<FillersView>(json.encode(fillers)) == fillers
   claim json.try_decode<BreakView>(json.encode(view)) == view
   claim json.try_decode<DayView>(json.encode(day)) == day
 }
