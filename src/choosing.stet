@@ -43,13 +43,11 @@ fn reach_of(ranked: [Spot], limit: Size) -> List<u8> {
   var reach = List.filled(limit + 1, u8(0))
   reach[0] = u8(ranked.size + 1)
   for at, filler in reverse ranked {
-    invariant reach.size == limit + 1
     invariant every total in 0..=limit { is_reach(reach[total], ranked, total, from: at) }
 
     tails = u8(at + 1)
     length = filler.source_frames
     for total in reverse length..reach.size {
-      invariant reach.size == limit + 1
       invariant every other in 0..=limit {
         is_reach(reach[other], ranked, other, from: if other >= total { at } else { at + 1 })
       }

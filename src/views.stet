@@ -105,13 +105,14 @@ fn of_rows(rows: [(Text, Break)], list: FillerList?) -> List<BreakView> {
   var breaks = List<BreakView>(), airings = Map<Text, Int>()
   for at, (id, row) in rows {
     invariant breaks.size == at
-    invariant every i, view in breaks { view.is_shown_after(breaks[..i], rows[i].1, list) }
     invariant every spot: Text { (airings.get(spot) else 0) == airings_in(breaks, spot) }
+
+    // Each view depends only on those before it, so adding one leaves the others right.
+    invariant every i, view in breaks { view.is_shown_after(breaks[..i], rows[i].1, list) }
 
     ranked = list.map(fillers => filling.rank(fillers, airings))
     prove is_ranking(ranked, list, earlier: breaks)
     view = of_row(id, row, ranked)
-    prove view.is_shown_after(breaks, row, list)
     for done, filler in view.fillers {
       invariant every spot: Text {
         (airings.get(spot) else 0)
