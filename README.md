@@ -2,7 +2,8 @@
 
 An HTTP service that keeps a channel's commercial breaks, and packs spots from a 25 fps ingest feed
 into them at 29.97 fps drop-frame. It rounds each break's running total and not each spot, so the
-error never builds up. NOTES.md has the rules that it keeps.
+error never builds up. If a day has a list of fillers, they and the slate take up what the spots
+leave of each break. NOTES.md has the rules that it keeps.
 
 ## Running it
 Build it with `stet build`, which writes tmp/main. To try it, let a folder of files play the feed:
@@ -11,16 +12,18 @@ Build it with `stet build`, which writes tmp/main. To try it, let a folder of fi
     echo '{"frames": 750}' > tmp/feed/spots/soap
     echo '{"frames": 1500}' > tmp/feed/spots/cars
     echo '{"frames": 375}' > tmp/feed/spots/tea
+    echo '{"frames": 125}' > tmp/feed/spots/promo
     python3 -m http.server 9000 --bind 127.0.0.1 --directory tmp/feed &
     STAFF_TOKENS=ann:[REDACTED] INGEST_URL=http://127.0.0.1:9000 tmp/main &
 
-Then schedule a break, pack the day, and download its playout list:
+Then schedule a break, pack the day, name its fillers, and download its playout list:
 
     auth='Authorization: Bearer [REDACTED]'
     day=127.0.0.1:8080/days/2027-03-02
     curl -H "$auth" -X PUT $day/breaks/news \
       --json '{"start": "18:00:30;01", "slot_frames": 1500, "spots": ["soap", "cars", "tea"]}'
     curl -H "$auth" -X POST $day/pack
+    curl -H "$auth" -X PUT $day/fillers --json '{"fillers": ["promo"]}'
     curl -H "$auth" $day/playout.csv
 
 The last of those prints:
@@ -28,6 +31,8 @@ The last of those prints:
     break,spot,status,start,frames,problem
     news,soap,placed,18:00:30;01,899,
     news,tea,placed,18:01:00;02,450,
+    news,promo,filler,18:01:15;02,150,
+    news,,slate,18:01:20;02,1,
     news,cars,not_fitting,,,
 
 | Setting | What it is |
@@ -45,14 +50,20 @@ The last of those prints:
 | `GET`, `DELETE` on that path | Shows or deletes the break |
 | `POST /days/:date/breaks/:id/pack` | Packs the break with fresh lengths, even if it's packed already |
 | `POST /days/:date/pack` | Packs the day's breaks that aren't packed yet, and shows the day |
+| `PUT /days/:date/fillers` | Saves the day's `fillers`, 0 to 20 ids in order of preference, with fresh lengths |
+| `GET`, `DELETE` on that path | Shows or deletes the list |
 | `GET /days/:date` | Shows the day's `breaks` in airing order, and the ids of those that are `unpacked` |
-| `GET /days/:date/playout.csv` | Sends a row for each requested spot. Only those that are `placed` air |
+| `GET /days/:date/playout.csv` | Sends a row for each requested spot, filler and slate. Only `placed`, `filler` and `slate` rows air |
 | `GET /healthz` | Says whether the server is ready. It needs no token |
 
 A break's `status` is `pending`, `packed` or `failed`. A packed one lists its spots as `placed` or
 `not_fitting`. A failed one has no timecodes, and its `failures` give each bad spot's `problem`:
 `feed_down`, `timed_out`, `unknown_spot` or `malformed_length`. Packing answers 200 either way, so
 check `status` or `unpacked`. Failures and spots that don't fit are also logged.
+
+On a day with a list, a packed break also has `fillers`, in the form of `placed`, and a `slate` with
+a `start` and `frames` if any are left. Otherwise those are empty and null. Saving a list gets 502
+with `failures` if a filler has no good length, and 409 if the list changed while the feed was asked.
 
 ## What's proved, and what isn't
 The proofs take the word of Stet's libraries, such as the store, and suppose that memory and time
@@ -69,22 +80,37 @@ don't run out.
 
 That labels follow the standard count is only tested, on every frame of a day.
 
+**Filling.** Proved, for any packed break and any list:
+- Each frame of the slot belongs to exactly one spot, filler or slate, and no frame outside it does.
+- After every filler, the frames aired are within half a frame of the exact total.
+- A break's spots and its status are the same whatever the list is, or if there's none.
+- Its fillers come from the day's list, each once at most, and none is among its requested spots.
+- No set of fillers that fits leaves fewer frames over. Of two that leave equally few, the one with
+  the best-ranked filler that the other lacks wins. They air in rank order.
+- The rank goes by airings as a filler in the day's earlier breaks, and then by the list's order.
+
 **What's sent.** Proved, from the stored breaks to the JSON and the CSV text:
 - A day has each of its breaks once, in airing order, and `unpacked` has just those that aren't
   packed.
 - A packed break has each requested spot exactly once, as placed or not fitting, and no other. A
   placed spot has the start and the frames that the packing gave it.
-- In a pending or failed break, no spot has a timecode. The playout list still has one row for each.
-- A day's and a break's JSON reads back as what was written, and so does the playout list.
+- Its fillers and slate are as the filling gave them, and their rows come between the placed spots
+  and those that don't fit. A day with no list has neither.
+- In a pending or failed break, no spot has a timecode, and there's no filler or slate. The playout
+  list still has one row for each spot.
+- A break is shown alone just as it is in its day.
+- The JSON of a day, a break or a list of fillers reads back as what was written, and so does the
+  playout list.
 
-That a route looks up the break in its path, and that the text reaches the client, are only tested.
-So are the list's headings, its `problem` column and the replies to saving and packing.
+That the text reaches the client is only tested. So are the playout list's headings and its
+`problem` column, the replies to saving and packing, and those about a list of fillers.
 
 **The schedule.** Proved for every route, including any that's added later:
 - No frame belongs to two breaks, and no day has over 500.
 - A new or edited break is pending.
 - Editing or deleting a break retires its revision for good. So does changing it to a packing, or to
   the feed's refusal of one of its spots. Which problems count as refusals is only tested.
+- Changing a day's list of fillers raises its revision, which never falls.
 - A route that writes needs staff, and every other one but `/healthz` needs a token. Which tokens
   count as which is only tested.
 
@@ -92,26 +118,31 @@ Also proved:
 - An attempt to pack a retired revision changes nothing, so it's never saved over an edit. One
   that's up to date is saved, and a packing or a refusal retires the revision even if it's the same
   as before. That an attempt has the revision from before the feed was asked is only tested.
-- What a `PUT` saves is the slot and the spots that were sent. It's only in conflict if the day is
-  full or another break is in the way.
-- A `DELETE` can only remove the break in its path.
+- What a break's `PUT` saves is the slot and the spots that were sent. It's only in conflict if the
+  day is full or another break is in the way.
+- A `DELETE` can only remove the break or the list in its path.
+- A list of fillers is saved just if its revision is up to date, and no break or other day changes.
+  That a save has the revision from before the feed was asked is only tested.
 
 **The feed.** Proved:
 - A spot has a length just when its call gets a whole 200 whose JSON gives one.
 - A break is packed just when each spot has a length, and with those lengths. Otherwise every
   failure is listed.
 - The two packing routes only save what they made from that request's answers.
+- The route that saves fillers only saves the ids that were sent, with that request's lengths.
 
 Only tested: the address that's called, the range of lengths that's accepted, which `problem` a
 failure gets, and the time limits. So is that a feed which answers in time can pack any break, and
 that repeating a day's packing reaches every break. A script tries the limits on the built server,
 with a slow feed.
 
-**Checked at run time:** a slot ends by midnight, no break lists a spot twice, and a packed break's
-stored lengths are for its own spots. The proofs above rely on those.
+**Checked at run time:** a slot ends by midnight, no break lists a spot twice, a packed break's
+stored lengths are for its own spots, and a day has at most 20 fillers, each once. The proofs above
+rely on those.
 
 **Also only tested:**
 - That a crash or a shutdown during packing leaves nothing half saved, and that a download never has
-  half of a packing.
+  half of a packing. The same goes for saving fillers.
 - The log.
 - The largest day, of 500 breaks with 100 spots each. It packs in about 2 s from a local feed.
+  With 20 fillers it downloads in about 0.1 s, even if its slots take up the whole day.

@@ -16,6 +16,8 @@ import ./views { FillersView }
 pub fn add_routes(edit router: http.Router<Text>) {
   router.read("GET /days/:date/fillers", show_fillers)
   router.write("DELETE /days/:date/fillers", delete_fillers)
+
+  // A save waits for the feed, so it has a time limit of its own, as packing does.
   router.with(http.Options { time_limit: 60s }, group => {
     group.write("PUT /days/:date/fillers", put_fillers)
   })

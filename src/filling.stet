@@ -46,6 +46,9 @@ pub fn fill(slot: Slot, spots: [Spot], ranked: FillerList) -> Filling {
     slate.frames > 0 and slate.start + slate.frames == slot.start + slot.frames
   }
 
+  // The fillers are the best choice for the gap. The proofs below say what that comes to in frames.
+  claim spots_in(result.fillers)
+    == choosing.choose(allowed_in(spots, ranked), longest_source_frames(slot) - sourced(before))
   claim is_within_half_a_frame(
     slot.frames - (result.slate?.frames else 0),
     sourced(before) + length_of(spots_in(result.fillers)),
@@ -55,9 +58,6 @@ pub fn fill(slot: Slot, spots: [Spot], ranked: FillerList) -> Filling {
   claim every filler in result.fillers {
     ranked.has(filler.spot) and not spots.any(spot => spot.id == filler.spot.id)
   }
-
-  claim spots_in(result.fillers)
-    == choosing.choose(allowed_in(spots, ranked), longest_source_frames(slot) - sourced(before))
 
   placed = packing.pack(slot, spots).placed
   var source_total = placed.sum(placement => placement.spot.source_frames)
