@@ -1,7 +1,12 @@
 # Notes
 
 ## Open questions
-None.
+1. What should an earlier shift do if it would run into a break that stays? The ticket doesn't say,
+   and rule 3 forbids the overlap. For now it gets 409, and nothing moves.
+2. May an earlier shift take breaks clean past one that stays? For now it may, since nothing
+   overlaps, and the day then airs in its new order.
+3. Should a packing that's waiting for the feed survive a shift of its break? For now a shift counts
+   as an edit, so that packing isn't saved, and staff have to ask for it again.
 
 ## Rules that must always hold
 1. No spot falls behind. After every spot and every filler in a break, the frames aired so far are
@@ -18,6 +23,10 @@ None.
 7. On a day with a list of fillers, each frame of a packed break's slot belongs to exactly one spot,
    filler or slate, and none of them runs past the slot.
 8. Fillers never move, shorten or displace a spot, or change a break's status.
+9. A shift moves all of its breaks by just that many frames, or none of them, and the playout list
+   never shows half of one.
+10. A shift never changes a break's status, which of its spots are placed, or the frames that any of
+    them airs for.
 
 ## Other rules
 - An id has 1 to 64 ASCII letters, digits, `-`, `_` or `.`, and begins with a letter or a digit.
@@ -32,7 +41,8 @@ None.
   skipped, and a later, shorter one may still air.
 - A spot or a filler fits if the break's rounded total does. Each break rounds afresh from its own
   start. On a day with no list of fillers, unused frames are left at its end.
-- Changing a break's slot or spots makes it pending. Saving it unchanged keeps its packing.
+- Changing a break's slot or spots by its `PUT` makes it pending, even if only the start changes.
+  Saving it unchanged keeps its packing.
 - A packed break keeps its lengths until staff pack it again, even if the feed withdraws a spot or
   changes its length. So one playout list can air a spot at two lengths.
 - One bad length fails the whole break, even if that spot might not have fitted, and even if the
@@ -71,3 +81,16 @@ None.
   fewest first, and then by the list's order. Of two sets that leave equally few frames, the one
   with the best-ranked filler that the other lacks wins. They air in rank order. So a change to one
   break may change the fillers of later ones.
+
+### Shifts
+- A shift moves each break of its day that starts at or after `from`. One that starts before `from`
+  stays, even if it's under way then.
+- Only the start moves. A break keeps its status, its lengths and its failures, and the feed isn't
+  asked. Fillers follow the day's new order.
+- `frames` is a whole number, at most a day (2,589,408) either way.
+- If a break would start before 00:00:00;00 or run past midnight, the shift gets 400. Otherwise, if
+  one would overlap another, it gets 409. Either way nothing moves.
+- A shift of 0, or one that finds no break to move, gets 200 and changes nothing.
+- To an attempt to pack a break, a shift that moves it is an edit, even if it's shifted back. But if
+  the break is then just as the attempt would have left it, the attempt gets 200.
+- Packing the day again carries on from the same break, wherever a shift has put it.
