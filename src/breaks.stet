@@ -27,8 +27,8 @@ pub fn Outcome.is_settled(self) -> Bool {
   }
 }
 
-// A break gets a new `revision` whenever it's added, edited or settled. An attempt to pack it keeps
-// the revision that it began from, which is how a stale one is known.
+// A break gets a new `revision` whenever it's added, edited, shifted or settled. An attempt to pack
+// it keeps the revision that it began from, which is how a stale one is known.
 pub data Break { slot: Slot, spots: SpotList, outcome: Outcome = :pending, revision: Int = 0 }
   where is_for_spots(outcome, spots)
 
@@ -40,6 +40,11 @@ fn is_for_spots(outcome: Outcome, spots: [SpotId]) -> Bool {
 
 pub fn Break.has_same_plan(self, other: Break) -> Bool {
   @slot == other.slot and @spots == other.spots
+}
+
+// Revisions aren't compared.
+pub fn Break.is_same_but_for_start(self, other: Break) -> Bool {
+  @slot.frames == other.slot.frames and @spots == other.spots and @outcome == other.outcome
 }
 
 // `answers` has to have each of the break's spots.

@@ -1068,6 +1068,155 @@ test "a list that's downloaded while fillers are saved has the old ones or the n
   })
 }
 
+fn shift(from: Str, frames: Int, on: Str = day) -> Reply {
+  staff().post("{on}/shift", json.object().put("from", from).put("frames", frames).finish())
+}
+
+// Each break's id and start, in airing order.
+fn starts(on: Str = day) -> List<Text> {
+  shown = staff().get(on)
+  List.filled_by(shown.int_at("breaks.size"), at => {
+    "{shown.text_at("breaks.{at}.id")} {shown.text_at("breaks.{at}.start")}"
+  })
+}
+
+test "a day's later breaks follow each shift, and keep their packing" {
+  with_server(() => {
+    on = "/days/2027-03-04"
+    _ = put_break("a", "17:30:00;00", 899, ["soap"], on)
+    _ = put_break("b", "18:00:30;01", 1800, ["soap", "cars"], on)
+    _ = put_break("c", "19:00:00;00", 899, ["nope"], on)
+    _ = put_fillers(["p15", "q15"], on)
+    failures = staff().post("{on}/pack", "").json_at("breaks.2.failures")
+    _ = put_break("d", "23:50:00;00", 899, ["tea"], on)
+
+    set_peer("feed", :down, optional: true)  // Nothing should call it.
+    since = checkpoint()
+    late = shift("18:00:30;01", 899, on)
+    expect late.status() == 200 and late.body == staff().get(on).body
+    expect late.json_at("unpacked") == `["c","d"]` and late.json_at("breaks.2.failures") == failures
+    expect starts(on)[2..] == ["c 19:00:29;29", "d 23:50:29;29"]
+    late_rows = rows(on)
+    expect late_rows == [
+      "a,soap,placed,17:30:00;00,899,",
+      "b,soap,placed,18:01:00;02,899,",
+      "b,p15,filler,18:01:30;01,450,",
+      "b,q15,filler,18:01:45;01,449,",
+      "b,,slate,18:02:00;02,2,",
+      "b,cars,not_fitting,,,",
+      "c,nope,failed,,,unknown_spot",
+      "d,tea,pending,,,",
+    ]
+
+    // b is under way.
+    expect shift("18:01:00;03", -899, on).status() == 200 and rows(on) == late_rows
+    expect starts(on)[2..] == ["c 19:00:00;00", "d 23:50:00;00"]
+
+    // d may end on the day's last frame, and no later.
+    expect shift("19:00:00;00", 17_084, on).status() == 400
+    expect starts(on)[2..] == ["c 19:00:00;00", "d 23:50:00;00"]
+    expect shift("19:00:00;00", 17_083, on).status() == 200
+    latest = staff().get(on).body
+    expect starts(on)[2..] == ["c 19:09:30;01", "d 23:59:30;01"]
+
+    expect shift("00:00:00;00", -1_888_111, on).status() == 400 and staff().get(on).body == latest
+    early = shift("00:00:00;00", -1800, on)
+    expect early.status() == 200 and starts(on)[2..] == ["c 19:08:29;29", "d 23:58:29;29"]
+    early_rows = rows(on)
+    expect early_rows == [
+      "a,soap,placed,17:28:59;28,899,",
+      "b,soap,placed,18:00:00;00,899,",
+      "b,p15,filler,18:00:29;29,450,",
+      "b,q15,filler,18:00:44;29,449,",
+      "b,,slate,18:00:59;28,2,",
+      "b,cars,not_fitting,,,",
+      "c,nope,failed,,,unknown_spot",
+      "d,tea,pending,,,",
+    ]
+
+    expect since.outgoing_calls("GET").is_empty()
+    kill()
+    start([])
+    expect rows(on) == early_rows
+
+    for (client, body, status) in [
+      (staff(), `{"from":"18:01:00;00","frames":899}`, 400),
+      (staff(), `{"from":"18:00:00;00","frames":1.5}`, 400),
+      (staff(), `{"from":"18:00:00;00","frames":2589409}`, 400),
+      (staff(), `{"from":"18:00:00;00"}`, 400),
+      (playout_client(), `{"from":"18:00:00;00","frames":899}`, 403),
+      (staff(), `{"from":"00:00:00;00","frames":0}`, 200),
+      (staff(), `{"from":"23:59:00;02","frames":5000}`, 200),
+    ] {
+      expect client.post("{on}/shift", body).status() == status
+      expect staff().get(on).body == early.body
+    }
+
+    same = put_break("b", "18:00:00;00", 1800, ["soap", "cars"], on)
+    expect same.status() == 200 and same.text_at("status") == "packed"
+    edited = put_break("b", "18:00:30;01", 1800, ["soap", "cars"], on)
+    expect edited.status() == 200 and edited.text_at("status") == "pending"
+  })
+}
+
+test "a shift needs a timecode and at most a day of frames, even if it has nothing to move" {
+  with_server(() => {
+    for frames in [2_589_408, -2_589_408] {
+      expect shift("00:00:00;00", frames).body == staff().get(day).body
+    }
+
+    for body in [
+      `{"from":"18:00:00;00","frames":2589409}`,
+      `{"from":"18:00:00;00","frames":-2589409}`,
+      `{"from":"18:00:00;00","frames":-9223372036854775809}`,
+      `{"from":"18:00:00;00","frames":"899"}`,
+      `{"from":"18:00:00;00","frames":null}`,
+      `{"from":"18:00:00;00","frames":899,"until":"19:00:00;00"}`,
+      `{"from":"18:00:00:00","frames":899}`,
+      `{"from":"24:00:00;00","frames":0}`,
+      `{"from":0,"frames":899}`,
+      `{"frames":899}`,
+      "",
+    ] {
+      expect staff().post("{day}/shift", body).status() == 400
+    }
+
+    expect anonymous().post("{day}/shift", `{"from":"18:00:00;00","frames":1}`).status() == 401
+  })
+}
+
+test "a shift leaves other days alone" {
+  with_server(() => {
+    others = ["/days/2027-03-01", "/days/2027-03-03"]
+    for on in others { _ = put_break("news", "23:59:00;02", 1798, ["tea"], on) }
+    put_two_breaks()
+    expect shift("00:00:00;00", 30).status() == 200
+    expect starts() == ["news 18:00:01;00", "sport 19:00:01;00"]
+    expect others.all(on => starts(on) == ["news 23:59:00;02"])
+  })
+}
+
+test "a shift into a break that stays gets 409, and one clean past it rotates the fillers anew" {
+  with_server(() => {
+    _ = put_fillers(["p15", "q15"])
+    _ = put_break("a", "18:00:15;00", 450, [])
+    _ = put_break("b", "18:00:30;00", 450, [])
+    _ = put_break("c", "19:00:00;00", 450, ["tea"])
+    packed = pack_day()
+    expect rows()[..2] == ["a,p15,filler,18:00:15;00,450,", "b,q15,filler,18:00:30;00,450,"]
+    for frames in [-1, -899] {
+      expect shift("18:00:30;00", frames).status() == 409 and staff().get(day).body == packed.body
+    }
+
+    expect shift("18:00:30;00", -900).status() == 200
+    expect rows() == [
+      "b,p15,filler,18:00:00;00,450,",
+      "a,q15,filler,18:00:15;00,450,",
+      "c,tea,placed,18:59:30;00,450,",
+    ]
+  })
+}
+
 // There's one schedule, which all staff share, so every "customer" is the same person.
 fn set_up_staff(name: Str) -> Customer {
   _ = put_break(name, "18:00:00;00", 1500, ["soap", "cars", "tea"])
@@ -1075,6 +1224,7 @@ fn set_up_staff(name: Str) -> Customer {
   _ = put_fillers(["p20", "tea", "p10"])
   _ = pack_break(name)
   _ = pack_day()
+  _ = shift("18:00:00;00", -1)
   Customer { people: [staff()] }
 }
 

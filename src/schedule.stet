@@ -6,6 +6,7 @@ import server/http { Request, Response, SignedIn, Staff }
 import server/verbs { Verbs }
 import ./breaks { SpotList }
 import ./ids { BreakId }
+import ./shifting { Shift, ShiftFrames }
 import ./slot { Slot, SlotFrames }
 import ./state { State, database }
 import ./timecode { Timecode, frames_per_day }
@@ -16,6 +17,7 @@ pub fn add_routes(edit router: http.Router<Text>) {
   router.read("GET /days/:date/breaks/:id", show_break)
   router.write("PUT /days/:date/breaks/:id", put_break)
   router.write("DELETE /days/:date/breaks/:id", delete_break)
+  router.write("POST /days/:date/shift", shift_day)
 }
 
 fn show_day(_: SignedIn<Text>, request: Request, date: Date) -> DayView {
@@ -73,5 +75,15 @@ fn delete_break(caller: Staff<Text>, request: Request, date: Date, id: BreakId) 
   database.write(request, caller, (state, _) => {
     state.delete(date, id)
     http.empty(204)
+  })
+}
+
+data ShiftBody is Json { from: Timecode, frames: ShiftFrames }
+
+fn shift_day(caller: Staff<Text>, request: Request, date: Date, body: ShiftBody) -> Response {
+  shift = Shift { from: body.from.frame(), frames: body.frames }
+  database.write(request, caller, (state, _) => {
+    state.shift(date, shift)
+    http.json_of(200, views.of_day(state, date))
   })
 }

@@ -5,6 +5,7 @@ import server/saved_state { Tx }
 import server/store
 import ./breaks { Break, SpotList }
 import ./fillers { DayFillers, FillerList }
+import ./shifting { Shift }
 import ./slot { Slot }
 import ./timecode { DayFrame }
 
@@ -123,6 +124,17 @@ pub fn State.delete(edit self, date: Date, id: Str) {
   @breaks.remove((date, id))
 }
 
+// Moves all of a shift's breaks, or fails and moves none. Each gets a new revision, so an attempt
+// to pack it that began before the shift is stale.
+pub fn State.shift(edit self, date: Date, shift: Shift) {
+  rows = @breaks_on(date)
+  slots = shift.applied_to(rows.map(((_, row)) => row.slot))
+  for at, (id, row) in rows {
+    if slots[at] == row.slot { continue }
+    @breaks.put((date, id), Break { ..row, slot: slots[at], revision: @new_revision() })
+  }
+}
+
 // Saves an attempt to pack a break, unless the break has been edited, deleted or settled since the
 // attempt began. Returns whether the break is now as the attempt says.
 pub fn State.save_attempt(edit self, date: Date, id: Str, attempt: Break) -> Bool {
@@ -231,10 +243,13 @@ pub State is saved_state.Stored {
 
     edits_unpack = breaks.all_changes(before.breaks, (_, old_row, new_row) => {
       row = new_row else return true
-      row.outcome == :pending or (old_row?.slot == row.slot and old_row?.spots == row.spots)
+      if row.outcome == :pending { return true }
+      was = old_row else return false
+      was.has_same_plan(row) or was.is_same_but_for_start(row)
     })
 
-    kept_edits_unpack = tx.keeps_rule("a new or edited break is pending", edits_unpack)
+    kept_edits_unpack =
+      tx.keeps_rule("a new or edited break is pending, unless only its start moved", edits_unpack)
     proved require kept_edits_unpack
 
     // A row needs a new revision or the one that it has, so a stale copy can't be put back.

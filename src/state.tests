@@ -65,6 +65,30 @@ test "a new or edited break is pending" {
   })
 }
 
+test "a break that's given another start keeps its outcome only if nothing else changes" {
+  var state = State {}
+  packed = Break {
+    slot: Slot { start: 100, frames: 50 },
+    spots: ["tea"],
+    outcome: :packed([Spot { id: "tea", source_frames: 25 }]),
+  }
+
+  state.breaks.insert((march(1), "news"), packed)
+  moved = Break { ..packed, slot: Slot { start: 200, frames: 50 } }
+  expect may_put(state, march(1), "news", moved)
+  expect may_put(state, march(1), "news", Break { ..moved, outcome: :pending })
+  for row in [
+    Break { ..moved, slot: Slot { start: 200, frames: 49 } },
+    Break { ..moved, outcome: :packed([Spot { id: "tea", source_frames: 26 }]) },
+    Break { ..moved, outcome: :failed([]) },
+    Break { ..moved, spots: [], outcome: :packed([]) },
+  ] {
+    expect not may_put(state, march(1), "news", row)
+  }
+
+  expect not allows(state, (edit after) => after.breaks.put((march(1), "news"), moved))
+}
+
 fn failed_with(problems: [Problem]) -> Outcome {
   :failed(problems.map(problem => Failure { spot: "tea", problem, detail: "" }))
 }
