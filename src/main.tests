@@ -1217,6 +1217,118 @@ test "a shift into a break that stays gets 409, and one clean past it rotates th
   })
 }
 
+test "packing doesn't undo a shift that's made meanwhile, and isn't saved even if it's shifted back" {
+  is_shifted_back = each(false, true)
+  with_server(() => {
+    _ = put_break("news", "18:00:00;00", 3600, ["soap"])
+    slow = interrupted(
+      () => pack_break("news"),
+      () => {
+        _ = shift("18:00:00;00", 30)
+        if is_shifted_back { _ = shift("18:00:00;00", -30) }
+      },
+    )
+
+    expect slow.status() == 409 and status_of("news") == "pending"
+    expect starts() == [if is_shifted_back { "news 18:00:00;00" } else { "news 18:00:01;00" }]
+  })
+}
+
+test "a packed break that's shifted while it's packed again keeps the lengths that it had" {
+  is_shifted_back = each(false, true)
+  is_same_length = each(false, true)
+  with_server(() => {
+    _ = put_break("news", "18:00:00;00", 3600, ["soap"])
+    _ = pack_break("news")
+    if not is_same_length { Peers.bodies["soap"] = `{"frames":500}` }
+    slow = interrupted(
+      () => pack_break("news"),
+      () => {
+        _ = shift("18:00:00;00", 30)
+        if is_shifted_back { _ = shift("18:00:00;00", -30) }
+      },
+    )
+
+    expect slow.status() == if is_shifted_back and is_same_length { 200 } else { 409 }
+    expect rows() == ["news,soap,placed,18:00:0{if is_shifted_back { 0 } else { 1 }};00,899,"]
+  })
+}
+
+test "packing a day saves just the breaks that a shift made meanwhile didn't move" {
+  (from, frames, unpacked) = each(
+    ("19:00:00;00", 30, `["sport"]`),
+    ("00:00:00;00", 0, "[]"),
+    ("19:00:00;01", 30, "[]"),
+    ("19:00:00;00", -107_892, "[]"),  // This is refused.
+  )
+
+  with_server(() => {
+    put_two_breaks()
+    report = interrupted(() => pack_day(), () => { _ = shift(from, frames) })
+    expect report.json_at("unpacked") == unpacked and report.body == staff().get(day).body
+    expect report.text_at("breaks.1.start")
+      == if unpacked == "[]" { "19:00:00;00" } else { "19:00:01;00" }
+  })
+}
+
+test "when staff shift, pack and edit at once, both shifts count and no breaks overlap" {
+  with_server(() => {
+    put_two_breaks()
+    (_, _, _, added) = simulate(only: [], () => {
+      tasks.all(
+        () => { expect shift("17:00:00;00", 30).status() == 200 },
+        () => { expect shift("17:00:00;00", 60).status() == 200 },
+        () => { expect pack_day().status() == 200 },
+        () => put_break("film", "18:00:00;00", 30, []).status(),
+      )
+    })
+
+    // The new break only has room after a shift, and then the other may move it too.
+    shown = starts()
+    expect shown.last_items(2) == ["news 18:00:03;00", "sport 19:00:03;00"]
+    expect (added, shown.size) is (201, 3) | (409, 2)
+    if added == 201 {
+      expect ["film 18:00:00;00", "film 18:00:01;00", "film 18:00:02;00"].has(shown[0])
+    }
+  })
+}
+
+fn rows_before_and_after_shift() -> (List<Text>, List<Text>) {
+  put_two_breaks()
+  _ = pack_day()
+  _ = put_fillers(["p15"])
+  _ = shift("18:00:00;00", 899)
+  shifted = rows()
+  _ = shift("18:00:00;00", -899)
+  unshifted = rows()
+  expect shifted != unshifted
+  (unshifted, shifted)
+}
+
+test "a list that's downloaded during a shift has all of it or none" {
+  with_server(() => {
+    (unshifted, shifted) = rows_before_and_after_shift()
+    (_, during) = simulate(only: [], () => {
+      tasks.all(() => shift("18:00:00;00", 899), () => List.filled_by(4, _ => rows()))
+    })
+
+    expect rows() == shifted and during.all(list => list == unshifted or list == shifted)
+  })
+}
+
+test "whatever fails, a shift is saved whole or not at all, and a retry by its key moves it once" {
+  with_server(() => {
+    (unshifted, shifted) = rows_before_and_after_shift()
+    client = staff().with_header("idempotency-key", "the-final-ran-long")
+    body = `{"from":"18:00:00;00","frames":899}`
+    reply = simulate(() => client.post("{day}/shift", body))
+
+    saved = rows()
+    expect saved == shifted or (saved == unshifted and reply.end is not :status(200))
+    expect client.post("{day}/shift", body).status() == 200 and rows() == shifted
+  })
+}
+
 // There's one schedule, which all staff share, so every "customer" is the same person.
 fn set_up_staff(name: Str) -> Customer {
   _ = put_break(name, "18:00:00;00", 1500, ["soap", "cars", "tea"])
