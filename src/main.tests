@@ -1329,6 +1329,57 @@ test "whatever fails, a shift is saved whole or not at all, and a retry by its k
   })
 }
 
+// A request to pack the day has time for just one of these breaks, and none can be packed.
+fn put_slow_breaks() {
+  for hour in 10..14 {
+    _ = put_break("at-{hour}", "{hour}:00:00;00", 3600, own_spots("x-{hour}", 100))
+  }
+
+  set_peer("feed", :slow(4s))
+}
+
+// Packs the day, and returns the breaks that it had time to ask about in full.
+fn next_turn() -> List<Text> {
+  report = pack_day()
+  List
+    .filled_by(report.int_at("breaks.size"), at => "breaks.{at}")
+    .filter(path => report.text_at("{path}.failures.99.problem") == "unknown_spot")
+    .map(path => report.text_at("{path}.id"))
+}
+
+test "packing a day carries on from the same break after a shift" {
+  (from, frames) = each(
+    ("00:00:00;00", -1),
+    ("00:00:00;00", 200_000),
+    ("11:00:00;00", -500_000),
+    ("12:00:00;00", -500_000),
+  )
+
+  is_during_packing = each(false, true)
+  with_server(() => {
+    put_slow_breaks()
+    _ = tasks.all(
+      () => pack_day(),
+      () => {
+        wait(if is_during_packing { 1s } else { 1m })
+        expect shift(from, frames).status() == 200
+      },
+    )
+
+    expect next_turn() == ["at-11"]
+  })
+}
+
+test "if the break whose turn it was is deleted, the next one keeps its turn through a shift" {
+  with_server(() => {
+    put_slow_breaks()
+    expect next_turn() == ["at-10"]
+    _ = staff().delete("{day}/breaks/at-11")
+    expect shift("12:00:00;00", -150_000).status() == 200
+    expect next_turn() == ["at-12"]
+  })
+}
+
 // There's one schedule, which all staff share, so every "customer" is the same person.
 fn set_up_staff(name: Str) -> Customer {
   _ = put_break(name, "18:00:00;00", 1500, ["soap", "cars", "tea"])

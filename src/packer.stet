@@ -39,7 +39,12 @@ fn pack_day(caller: Staff<Text>, request: Request, date: Date) -> Response {
   database.write(request, caller, (state, _) => {
     // A break that changed meanwhile isn't saved over, and the reply shows it as it is now.
     state.save_attempts(date, attempts)
-    state.set_resume_point(date, first_late.map(((_, row)) => row.slot.start))
+
+    // The first late break may have been shifted meanwhile.
+    state.set_resume_point(
+      date,
+      first_late.map(((id, row)) => state.breaks.get((date, id))?.slot.start else row.slot.start),
+    )
     http.json_of(200, views.of_day(state, date))
   })
 }

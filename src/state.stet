@@ -128,10 +128,18 @@ pub fn State.delete(edit self, date: Date, id: Str) {
 // to pack it that began before the shift is stale.
 pub fn State.shift(edit self, date: Date, shift: Shift) {
   rows = @breaks_on(date)
-  slots = shift.applied_to(rows.map(((_, row)) => row.slot))
+  current = rows.map(((_, row)) => row.slot)
+  slots = shift.applied_to(current)
+  if slots == current { return }
   for at, (id, row) in rows {
     if slots[at] == row.slot { continue }
     @breaks.put((date, id), Break { ..row, slot: slots[at], revision: @new_revision() })
+  }
+
+  // The break that packing was to carry on from keeps its turn.
+  if @resume_points.get(date) is some(point) {
+    next = current.find_where(slot => slot.start >= point)
+    @set_resume_point(date, next.map(at => slots[at].start))
   }
 }
 
