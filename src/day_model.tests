@@ -87,3 +87,17 @@ pub fn model_rows(breaks: [(Text, Int, Plan)], list: [Spot]) -> List<Text> {
 
   rows
 }
+
+// The status that a shift gets. If it's 200, `breaks` are moved, and left in airing order.
+pub fn model_shift(edit breaks: List<(Text, Int, Plan)>, from: Int, frames: Int) -> Int {
+  var moved = copy breaks, taken = List<Int>()
+  for edit each_break in moved {
+    if each_break.1 >= from { each_break.1 += frames }
+    for frame in 0..each_break.2.frames { taken.push(each_break.1 + frame) }
+  }
+
+  if taken.any(frame => frame < 0 or frame >= 2_589_408) { return 400 }
+  if Set.of(taken).size < taken.size { return 409 }
+  breaks = moved.sorted_by(each_break => each_break.1)
+  200
+}

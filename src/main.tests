@@ -7,7 +7,8 @@ import server/scenarios {
   FakeResponse, PeerRequest, Peers, Reply, TestClient, anonymous, as_user, checkpoint, kill,
   peer_address, run_command, set_peer, start, wait,
 }
-import ./day_model { Clip, Plan, model_rows, spots_of }
+import ./day_model { Clip, Plan, model_rows, model_shift, spots_of }
+import ./timecode { Timecode }
 
 // The ingest feed on a good day: what it sends for each spot that it knows. It doesn't answer in
 // time about a spot whose id begins with "hung".
@@ -1377,6 +1378,37 @@ test "if the break whose turn it was is deleted, the next one keeps its turn thr
     _ = staff().delete("{day}/breaks/at-11")
     expect shift("12:00:00;00", -150_000).status() == 200
     expect next_turn() == ["at-12"]
+  })
+}
+
+type FromFrame = Int where 0 <= it < 300
+type FewFrames = Int where -200 <= it <= 200
+
+test "any day's playout list agrees with the model after each of any shifts" (
+  plans: [Plan; 4],
+  fillers: [Clip; 4],
+  shifts: [(FromFrame, FewFrames); 8],
+  is_near_midnight: Bool,
+) {
+  set_time_limit(120s)
+  with_server(() => {
+    first = if is_near_midnight { 2_589_408 - 300 } else { 0 }
+    _ = put_fillers(stock_feed(fillers))
+    var breaks = List<(Text, Int, Plan)>()
+    for at, plan in plans {
+      id = "{9 - at}"
+      begins = first + 60 * (at + 1)
+      _ = put_break(id, "{Timecode.at(begins)}", plan.frames, stock_feed(plan.clips))
+      if plan.is_packed { _ = pack_break(id) }
+      breaks.push((id, begins, plan))
+    }
+
+    for (from, frames) in shifts {
+      status = model_shift(edit breaks, first + from, frames)
+      expect shift("{Timecode.at(first + from)}", frames).status() == status
+      expect starts() == breaks.map(((id, begins, _)) => "{id} {Timecode.at(begins)}")
+      expect rows() == model_rows(breaks, spots_of(fillers))
+    }
   })
 }
 
