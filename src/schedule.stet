@@ -17,7 +17,9 @@ pub fn add_routes(edit router: http.Router<Text>) {
   router.read("GET /days/:date/breaks/:id", show_break)
   router.write("PUT /days/:date/breaks/:id", put_break)
   router.write("DELETE /days/:date/breaks/:id", delete_break)
-  router.write("POST /days/:date/shift", shift_day)
+
+  // Shifting the largest day takes about 300 ms in all, which is too near the default CPU limit.
+  router.with(http.Options { cpu: 2s }, group => group.write("POST /days/:date/shift", shift_day))
 }
 
 fn show_day(_: SignedIn<Text>, request: Request, date: Date) -> DayView {

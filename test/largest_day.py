@@ -23,25 +23,37 @@ def start_of(number):
     return f"{number * 2 // 60:02}:{number * 2 % 60:02}:30;00"
 
 
-def timed(label, method, path):
+def timed(label, method, path, body=None):
     began = time.monotonic()
-    text = call(method, path)
+    text = call(method, path, body)
     print(f"{label}: {time.monotonic() - began:.2f} s, {len(text):,} bytes")
     return text
 
 
-def check_break(number, rows):
+def shift(label, frames):
+    return timed(label, "POST", "/shift", {"from": "00:00:00;00", "frames": frames})
+
+
+def check_break(number, rows, shifted_by):
     assert sorted(row["spot"] for row in rows) == spot_ids(number)
     aired, exact = 0, Fraction(0)
     for row in rows:
         length = Fraction(source_frames(row["spot"]), 25) * Fraction(30000, 1001)
         if row["status"] == "placed":
-            assert frame_of(row["start"]) == frame_of(start_of(number)) + aired
+            assert frame_of(row["start"]) == frame_of(start_of(number)) + shifted_by + aired
             aired += int(row["frames"])
             exact += length
             assert abs(aired - exact) <= Fraction(1, 2) and aired <= SLOT_FRAMES
         else:
             assert row["status"] == "not_fitting" and round(exact + length) > SLOT_FRAMES
+
+
+def check_list(shifted_by):
+    rows = list(csv.DictReader(timed("download", "GET", "/playout.csv").splitlines()))
+    assert len(rows) == BREAKS * SPOTS_PER_BREAK
+    assert {row["status"] for row in rows} == {"placed", "not_fitting"}
+    for number in range(BREAKS):
+        check_break(number, rows[number * SPOTS_PER_BREAK : (number + 1) * SPOTS_PER_BREAK], shifted_by)
 
 
 server = start_server()
@@ -55,6 +67,8 @@ try:
 
     assert len(json.loads(timed("pack with the feed down", "POST", "/pack"))["unpacked"]) == BREAKS
     assert timed("download with every break failed", "GET", "/playout.csv").count("feed_down") == 50_000
+    failed = call("GET", "")
+    assert shift("shift with every break failed", 1) != failed and shift("shift back", -1) == failed
 
     start_feed(lambda spot: length_reply(source_frames(spot)))
     packed = timed("pack", "POST", "/pack")
@@ -65,11 +79,14 @@ try:
     server = start_server()
     assert timed("show", "GET", "") == packed
 
-    rows = list(csv.DictReader(timed("download", "GET", "/playout.csv").splitlines()))
-    assert len(rows) == BREAKS * SPOTS_PER_BREAK
-    assert {row["status"] for row in rows} == {"placed", "not_fitting"}
-    for number in range(BREAKS):
-        check_break(number, rows[number * SPOTS_PER_BREAK : (number + 1) * SPOTS_PER_BREAK])
+    check_list(shifted_by=0)
+
+    shift("shift", 12_345)
+    server.kill()
+    server.wait()
+    server = start_server()
+    check_list(shifted_by=12_345)
+    assert shift("shift back", -12_345) == packed
 
     server.terminate()
     assert server.wait(timeout=20) == 0

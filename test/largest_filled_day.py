@@ -79,7 +79,16 @@ def fill_day(slots):
         with ThreadPoolExecutor(8) as clients:
             assert set(clients.map(lambda _: call("GET", "/playout.csv"), range(8))) == {playout}
 
-    for number in range(BREAKS):
+    # The day is full, so its breaks can only move once the first is gone.
+    call("POST", "/shift", {"from": "00:00:00;00", "frames": 1}, expected=400)
+    call("POST", "/shift", {"from": plans[1]["start"], "frames": -1}, expected=409)
+    call("DELETE", "/breaks/0", expected=204)
+    day = call("GET", "")
+    early = json.loads(timed("shift", "POST", "/shift", {"from": "00:00:00;00", "frames": -slots[0]}))
+    assert [frame_of(each["start"]) + slots[0] for each in early["breaks"]] == starts[1:-1]
+    assert timed("shift back", "POST", "/shift", {"from": "00:00:00;00", "frames": slots[0]}) == day
+
+    for number in range(1, BREAKS):
         call("DELETE", f"/breaks/{number}", expected=204)
 
 
