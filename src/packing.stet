@@ -101,6 +101,32 @@ pub proof fn airs_in_order(slot: Slot, spots: [Spot], first: Int, second: Int) {
   first_come_keeps_order(slot, spots, first, second)
 }
 
+// Wherever a slot starts, the same spots air for the same frames, at the same distance from its
+// start.
+pub proof fn start_changes_only_timecodes(slot: Slot, moved: Slot, spots: [Spot]) {
+  require moved.frames == slot.frames
+
+  spec was = pack(slot, spots).placed
+  spec now = pack(moved, spots).placed
+  claim now.size == was.size and every at, placement in was {
+    now[at].spot == placement.spot
+      and now[at].frames == placement.frames
+      and now[at].start - placement.start == moved.start - slot.start
+  }
+
+  first_come_ignores_start(slot, moved, spots)
+
+  // Only one whole number of frames is within half a frame of each total.
+  prove every count in 0..=was.size { aired(now[..count]) == aired(was[..count]) } by {
+    rounds_alike(was[..count], now[..count])
+  }
+
+  prove every at in 0..was.size { now[at].frames == was[at].frames } by {
+    prove aired(was[..at + 1]) == aired(was[..at]) + was[at].frames
+    prove aired(now[..at + 1]) == aired(now[..at]) + now[at].frames
+  }
+}
+
 // There are no ties to break, because 1001 is odd.
 pub fn nearest_broadcast_frames(source_frames: Size) -> Int { (source_frames * 1200 + 500) / 1001 }
 
@@ -112,6 +138,24 @@ spec fn first_come(slot: Slot, spots: [Spot]) -> [Spot] {
   earlier = first_come(slot, spots[..spots.size - 1])
   total = earlier.sum(spot => spot.source_frames) + last.source_frames
   if 2 * 30_000 * total < 25 * 1001 * (2 * slot.frames + 1) { earlier + [last] } else { earlier }
+}
+
+proof fn first_come_ignores_start(slot: Slot, moved: Slot, spots: [Spot]) {
+  require moved.frames == slot.frames
+  claim first_come(moved, spots) == first_come(slot, spots)
+
+  if spots.size > 0 {
+    first_come_ignores_start(slot, moved, spots[..spots.size - 1])
+  }
+}
+
+proof fn rounds_alike(one: [Placement], other: [Placement]) {
+  require spots_in(one) == spots_in(other)
+  require is_within_half_a_frame(aired(one), sourced(one))
+  require is_within_half_a_frame(aired(other), sourced(other))
+  claim aired(one) == aired(other)
+
+  prove sourced(one) == sourced(other)
 }
 
 proof fn first_come_grows(slot: Slot, spots: [Spot], count: Int) {

@@ -83,6 +83,11 @@ fn delete_break(caller: Staff<Text>, request: Request, date: Date, id: BreakId) 
 data ShiftBody is Json { from: Timecode, frames: ShiftFrames }
 
 fn shift_day(caller: Staff<Text>, request: Request, date: Date, body: ShiftBody) -> Response {
+  // The shift that's made is the one that was sent.
+  claim before State.shift(_, shifted_date, made) {
+    shifted_date == date and made.from == body.from.frame() and made.frames == body.frames
+  }
+
   shift = Shift { from: body.from.frame(), frames: body.frames }
   database.write(request, caller, (state, _) => {
     state.shift(date, shift)

@@ -11,6 +11,17 @@ pub data Shift { from: DayFrame, frames: ShiftFrames }
 // Returns where each of a day's slots is after the shift. It fails with 400 if one would leave the
 // day, and otherwise with 409 if two would overlap.
 pub fn Shift.applied_to(self, slots: [Slot]) -> List<Slot> {
+  claim if succeeds {
+    result.size == slots.size and every at, slot in slots {
+      result[at].start == @start_of(slot) and result[at].frames == slot.frames
+    }
+  }
+
+  // It's only refused if a slot would leave the day, or two would share a frame.
+  claim succeeds == every at, slot in slots {
+    @keeps_in_day(slot) and every earlier in 0..at { @keeps_apart(slots[earlier], slot) }
+  }
+
   var shifted = List<Slot>()
   for slot in slots {
     start = if slot.start >= @from { slot.start + @frames } else { slot.start }
@@ -32,4 +43,18 @@ pub fn Shift.applied_to(self, slots: [Slot]) -> List<Slot> {
   }
 
   shifted
+}
+
+// Where the slot is meant to start after the shift.
+pub spec fn Shift.start_of(self, slot: Slot) -> Int {
+  if slot.start < @from { slot.start } else { slot.start + @frames }
+}
+
+pub spec fn Shift.keeps_in_day(self, slot: Slot) -> Bool {
+  0 <= @start_of(slot) <= 2_589_408 - slot.frames
+}
+
+pub spec fn Shift.keeps_apart(self, one: Slot, other: Slot) -> Bool {
+  @start_of(one) + one.frames <= @start_of(other)
+    or @start_of(other) + other.frames <= @start_of(one)
 }

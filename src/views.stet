@@ -287,6 +287,32 @@ spec fn airings_in(breaks: [BreakView], spot: Str) -> Int {
   breaks.sum(view => view.fillers.count(filler => filler.spot == spot))
 }
 
+// No advertiser gains or loses by a shift, even if it changes how the fillers rank.
+pub proof fn shift_moves_only_timecodes(
+  id: Str,
+  row: Break,
+  moved: Break,
+  ranked: FillerList?,
+  reranked: FillerList?,
+) {
+  require moved.slot.frames == row.slot.frames,
+    moved.spots == row.spots,
+    moved.outcome == row.outcome
+
+  spec was = of_row(id, row, ranked)
+  spec now = of_row(id, moved, reranked)
+  claim now.status == was.status and now.failures == was.failures
+  claim now.placed.size == was.placed.size and every at, placed in was.placed {
+    now.placed[at].spot == placed.spot
+      and now.placed[at].frames == placed.frames
+      and now.placed[at].start.frame() - placed.start.frame() == moved.slot.start - row.slot.start
+  }
+
+  if row.outcome is :packed(spots) {
+    packing.start_changes_only_timecodes(row.slot, moved.slot, spots)
+  }
+}
+
 // A client that reads the JSON gets just what the view holds.
 pub proof fn json_reads_back(day: DayView, view: BreakView, fillers: FillersView) {
   claim json.try_decode<FillersView>(json.encode(fillers)) == fillers
