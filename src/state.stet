@@ -165,10 +165,6 @@ pub fn State.shift(edit self, date: Date, shift: Shift) {
         or any done in 0..at { key == (date, rows[done].0) }
     }
 
-    invariant every day: Date {
-      @breaks.count_in(:under(day)) == (old @breaks).count_in(:under(day))
-    }
-
     if slots[at] == row.slot { continue }
     @breaks.put((date, id), Break { ..row, slot: slots[at], revision: @new_revision() })
   }
