@@ -3,7 +3,8 @@
 An HTTP service that keeps a channel's commercial breaks, and packs spots from a 25 fps ingest feed
 into them at 29.97 fps drop-frame. It rounds each break's running total and not each spot, so the
 error never builds up. If a day has a list of fillers, they and the slate take up what the spots
-leave of each break. NOTES.md has the rules that it keeps.
+leave of each break. When a programme runs long or short, one request shifts the rest of the day.
+NOTES.md has the rules that it keeps.
 
 ## Running it
 Build it with `stet build`, which writes tmp/main. To try it, let a folder of files play the feed:
@@ -35,6 +36,10 @@ The last of those prints:
     news,,slate,18:01:20;02,1,
     news,cars,not_fitting,,,
 
+If the programme before it overruns by 30 seconds, move that break and all later ones:
+
+    curl -H "$auth" $day/shift --json '{"from": "18:00:30;01", "frames": 899}'
+
 | Setting | What it is |
 |-|-|
 | `INGEST_URL` | The feed, where `GET /spots/ID` answers `{"frames": 750}` at 25 fps. Required |
@@ -50,6 +55,7 @@ The last of those prints:
 | `GET`, `DELETE` on that path | Shows or deletes the break |
 | `POST /days/:date/breaks/:id/pack` | Packs the break with fresh lengths, even if it's packed already |
 | `POST /days/:date/pack` | Packs the day's breaks that aren't packed yet, and shows the day |
+| `POST /days/:date/shift` | Moves the breaks that start at or after `from` by `frames`, earlier if that's negative, and shows the day |
 | `PUT /days/:date/fillers` | Saves the day's `fillers`, 0 to 20 ids in order of preference, with fresh lengths |
 | `GET`, `DELETE` on that path | Shows or deletes the list |
 | `GET /days/:date` | Shows the day's `breaks` in airing order, and the ids of those that are `unpacked` |
@@ -64,6 +70,11 @@ check `status` or `unpacked`. Failures and spots that don't fit are also logged.
 On a day with a list, a packed break also has `fillers`, in the form of `placed`, and a `slate` with
 a `start` and `frames` if any are left. Otherwise those are empty and null. Saving a list gets 502
 with `failures` if a filler has no good length, and 409 if the list changed while the feed was asked.
+
+A shift keeps each break's status and packing. It gets 400 if a break would leave the day, and 409
+if one would overlap a break that stays. Sending it twice moves the breaks twice, so to retry safely,
+send both with the same `Idempotency-Key` header. The repeat then gets the first reply, or 409
+`already_done` if that was too large to keep.
 
 ## What's proved, and what isn't
 The proofs take the word of Stet's libraries, such as the store, and suppose that memory and time
@@ -107,8 +118,8 @@ That the text reaches the client is only tested. So are the playout list's headi
 
 **The schedule.** Proved for every route, including any that's added later:
 - No frame belongs to two breaks, and no day has over 500.
-- A new or edited break is pending.
-- Editing or deleting a break retires its revision for good. So does changing it to a packing, or to
+- A new or edited break is pending, unless only its start changed.
+- Editing, shifting or deleting a break retires its revision for good. So does changing it to a packing, or to
   the feed's refusal of one of its spots. Which problems count as refusals is only tested.
 - Changing a day's list of fillers raises its revision, which never falls.
 - A route that writes needs staff, and every other one but `/healthz` needs a token. Which tokens
@@ -119,10 +130,22 @@ Also proved:
   that's up to date is saved, and a packing or a refusal retires the revision even if it's the same
   as before. That an attempt has the revision from before the feed was asked is only tested.
 - What a break's `PUT` saves is the slot and the spots that were sent. It's only in conflict if the
-  day is full or another break is in the way.
+  day is full or another break is in the way. Any change that it makes, even to the start alone,
+  leaves the break pending.
 - A `DELETE` can only remove the break or the list in its path.
 - A list of fillers is saved just if its revision is up to date, and no break or other day changes.
   That a save has the revision from before the feed was asked is only tested.
+
+**Shifts.** Proved, for any day and any shift:
+- The shift that's made is the one that was sent. Each break of that day that starts at or after
+  `from` moves by just that many frames, and no other break or list of fillers changes.
+- It's refused just if a break would leave the day or overlap another, and then nothing moves. One
+  of 0, or with no break to move, changes nothing.
+- A break that moves keeps its status and its failures. The same spots are placed, for the same
+  frames, and each one's timecode moves as far as the break.
+
+Only tested: which bodies are accepted, whether a refusal is a 400 or a 409, the reply, that the feed
+isn't asked, and that packing the day carries on from the same break afterward.
 
 **The feed.** Proved:
 - A spot has a length just when its call gets a whole 200 whose JSON gives one.
@@ -142,7 +165,8 @@ rely on those.
 
 **Also only tested:**
 - That a crash or a shutdown during packing leaves nothing half saved, and that a download never has
-  half of a packing. The same goes for saving fillers.
+  half of a packing. The same goes for saving fillers, and for a shift.
 - The log.
 - The largest day, of 500 breaks with 100 spots each. It packs in about 2 s from a local feed.
-  With 20 fillers it downloads in about 0.1 s, even if its slots take up the whole day.
+  With 20 fillers it downloads in about 0.1 s, even if its slots take up the whole day. Shifting
+  all of it takes about 0.3 s.
