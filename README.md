@@ -80,6 +80,9 @@ send both with the same `Idempotency-Key` header. The repeat then gets the first
 The proofs take the word of Stet's libraries, such as the store, and suppose that memory and time
 don't run out.
 
+For the routes that write, the proofs say what a change does. It's only tested that a request makes
+its change exactly once, makes all of it, and makes no other.
+
 **Packing and timecodes.** Proved, for any slot and any lengths:
 - After every spot, the frames aired are within half a frame of the exact total, and no spot gains
   or loses a whole frame.
@@ -96,9 +99,13 @@ That labels follow the standard count is only tested, on every frame of a day.
 - After every filler, the frames aired are within half a frame of the exact total.
 - A break's spots and its status are the same whatever the list is, or if there's none.
 - Its fillers come from the day's list, each once at most, and none is among its requested spots.
-- No set of fillers that fits leaves fewer frames over. Of two that leave equally few, the one with
-  the best-ranked filler that the other lacks wins. They air in rank order.
-- The rank goes by airings as a filler in the day's earlier breaks, and then by the list's order.
+- No set of fillers that fits leaves fewer frames over.
+- Fillers are ranked by how often they air as fillers in the day's earlier breaks, fewest first, and
+  then by the list's order.
+- They air in rank order. Of two sets that leave equally few frames, the one with the best-ranked
+  filler that the other lacks wins.
+
+That the rank order is kept when a break's own spots are left out of it is only tested.
 
 **What's sent.** Proved, from the stored breaks to the JSON and the CSV text:
 - A day has each of its breaks once, in airing order, and `unpacked` has just those that aren't
@@ -113,32 +120,33 @@ That labels follow the standard count is only tested, on every frame of a day.
 - The JSON of a day, a break or a list of fillers reads back as what was written, and so does the
   playout list.
 
-That the text reaches the client is only tested. So are the playout list's headings and its
-`problem` column, the replies to saving and packing, and those about a list of fillers.
+Only tested: that the text reaches the client, the playout list's headings and its `problem` column,
+the replies to saving and packing, and those about a list of fillers.
 
 **The schedule.** Proved for every route, including any that's added later:
 - No frame belongs to two breaks, and no day has over 500.
-- A new or edited break is pending, unless only its start changed.
-- Editing, shifting or deleting a break retires its revision for good. So does changing it to a packing, or to
-  the feed's refusal of one of its spots. Which problems count as refusals is only tested.
-- Changing a day's list of fillers raises its revision, which never falls.
+- A new break is pending. So is one whose slot changes length, or whose spots change.
 - A route that writes needs staff, and every other one but `/healthz` needs a token. Which tokens
   count as which is only tested.
 
-Also proved:
-- An attempt to pack a retired revision changes nothing, so it's never saved over an edit. One
-  that's up to date is saved, and a packing or a refusal retires the revision even if it's the same
-  as before. That an attempt has the revision from before the feed was asked is only tested.
-- What a break's `PUT` saves is the slot and the spots that were sent. It's only in conflict if the
-  day is full or another break is in the way. Any change that it makes, even to the start alone,
-  leaves the break pending.
-- A `DELETE` can only remove the break or the list in its path.
-- A list of fillers is saved just if its revision is up to date, and no break or other day changes.
-  That a save has the revision from before the feed was asked is only tested.
+**Saving and deleting.** Proved:
+- A break's `PUT` saves the slot and the spots that were sent. It's only in conflict if the day is
+  full or another break is in the way. Any change that it makes, even to the start alone, leaves the
+  break pending.
+- Deleting a break changes no other break. Saving or deleting a list of fillers changes no break,
+  and no other day's list.
+
+**Changes while the feed is being asked.** Proved:
+- A packing isn't saved if its break was edited, shifted or deleted meanwhile, even if it was then
+  put back as it had been. If nothing happened to the break, the packing is saved.
+- A list of fillers is saved just if nobody saved or deleted that day's list meanwhile.
+
+Only tested: that "meanwhile" begins before the feed is asked. So is that a slow packing isn't saved
+over a later request that packed the same break, or found a spot of it unknown or malformed.
 
 **Shifts.** Proved, for any day and any shift:
-- The shift that's made is the one that was sent. Each break of that day that starts at or after
-  `from` moves by just that many frames, and no other break or list of fillers changes.
+- Each break of that day that starts at or after `from` moves by just the `frames` that were sent.
+  No other break changes, and nor does any list of fillers.
 - It's refused just if a break would leave the day or overlap another, and then nothing moves. One
   of 0, or with no break to move, changes nothing.
 - A break that moves keeps its status and its failures. The same spots are placed, for the same
@@ -155,9 +163,9 @@ isn't asked, and that packing the day carries on from the same break afterward.
 - The route that saves fillers only saves the ids that were sent, with that request's lengths.
 
 Only tested: the address that's called, the range of lengths that's accepted, which `problem` a
-failure gets, and the time limits. So is that a feed which answers in time can pack any break, and
-that repeating a day's packing reaches every break. A script tries the limits on the built server,
-with a slow feed.
+failure gets, and the time limits. So is that any break can be packed if the feed answers in time,
+and that packing a day asks about just its unpacked breaks, and reaches them all if it's repeated.
+A script tries the limits on the built server, with a slow feed.
 
 **Checked at run time:** a slot ends by midnight, no break lists a spot twice, a packed break's
 stored lengths are for its own spots, and a day has at most 20 fillers, each once. The proofs above
