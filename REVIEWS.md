@@ -52,3 +52,60 @@ In a scratch copy, `stet prove` still passed with all five of these slips. The p
 - Deleting a day's fillers also deletes a break.
 - A packing doesn't count as settling its break (`Outcome.is_settled`), so a slower one can replace it.
 - Leaving out a break's own spots reverses the fillers' rank (`allowed_in`).
+
+## 2027-01-07, at a03e5d0
+**One bug found,** a small one, which needs two packings of a break to overlap.
+
+### The bug
+**A break airs a spot that the feed refused while that break was being packed, and no reply reports
+it.**
+
+Input: save `b` at 18:00:00;00, with 1800 frames and the spots soap and slow. The feed answers 750
+for soap at once, and 375 for slow after 2 s.
+1. At 0 s, Ann sends `POST /days/2027-03-04/pack`.
+2. At 0.5 s, the feed starts to answer `{"frames":"x"}` for soap.
+3. At 1 s, Bob sends the same request, and the feed gives it that answer at once.
+
+The right answer: `b` is `failed`, with `malformed_length` for soap, and has no timecodes. Rule 5 of
+NOTES.md says that if the feed gives no good length for a spot, "the breaks that were being packed
+with it are reported and get no timecodes". NOTES.md also says that an attempt isn't saved if,
+meanwhile, "the feed refused one of its spots", so Ann's shouldn't be.
+
+What it did, on every try: both got 200, with nothing in `unpacked` or `failures`. The log says of
+`b` that "a break can't be packed", but the playout list has these rows, and packing the day again
+leaves them:
+
+    b,soap,placed,18:00:00;00,899,
+    b,slow,placed,18:00:29;29,450,
+
+It's the same with a 404 for soap, or if Ann packs just `b`. If Bob packs just `b`, he gets 409
+`changed`, which says nothing of soap. Unlike case 5 above, both requests are for the same break.
+
+The list is no worse than if Ann had finished before Bob began, and the message of 5a53880 says that
+"the first to be settled stands". NOTES.md doesn't, so if the owner wants that, both rules must change.
+
+### What else was tried
+All of it ran on the built server, in places that the review above doesn't list. Nothing went wrong.
+- 53,000 requests from 12 callers at once, with a feed that kept changing its lengths and failing.
+  Every day that was shown had whole breaks, lengths that the feed had given, and no drift.
+- Feed replies that were late, doubled, chunked, dribbled or sent after a 1xx, and idle connections
+  closed with a 408. No spot got another's length.
+- An `INGEST_URL` with a path, or with a key in its query. The key didn't show in a failure or the log.
+- The largest filled day under 100 callers at once, where the slowest reply took 2.7 s. Also 200
+  breaks packed at once, a caller that hangs up, a SIGTERM while fillers wait, and an unread log.
+- Two years of packed days through restarts, 15 kills amid keyed shifts, data behind a link, and
+  files that can't grow. Each write that was accepted was kept, and no shift was made twice.
+- Data from 4b29714, c421021 and 6a6eb9c, and then going back to those builds. The two that would
+  have lost the fillers refused to start.
+- One `Idempotency-Key` across staff, days and bodies, ids that look like routes, and bodies with
+  missing, null or misspelled fields.
+
+### For the owner to decide
+Both were seen, and follow from NOTES.md.
+1. **A working feed that can't take 16 calls at once fails a break at every try.** With one that
+   serves a call at a time, in 0.4 s each, a break of 16 spots had 4 `timed_out`. With one that
+   answers 429 beyond 4 calls at once, a break of 6 had 2 `feed_down`. Packing again asks about all
+   of them again, and no setting lowers the 16. Can the real feed take that many?
+2. **A feed that writes Latin-1 has good lengths refused.** `{"title":"café","frames":750}` in that
+   encoding is `malformed_length`, though other fields are otherwise ignored. It isn't valid JSON,
+   and the `detail` says why. Does the overseas feed always send UTF-8?
