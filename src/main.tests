@@ -23,13 +23,19 @@ shared type FakeFeed {
     ("p10", `{"frames":250}`),
     ("garbled", `{"frames":"thirty seconds"}`),
   ]),
+  // Other statuses and delays, for the spots that have them. A call gets those of when it came.
+  statuses: Map<Text, Int> = Map(),
+  delays_ms: Map<Text, Int> = Map(),
 }
 
 FakeFeed is Peers {
   fn respond(edit self, request: PeerRequest) -> FakeResponse {
     ["GET", "spots", spot] = request.route else panic("the feed has no such route")
     if spot.starts_with("hung") { return FakeResponse { delay_ms: 60_000 } }
-    FakeResponse { body: @bodies.get(spot) else return FakeResponse { status: 404 } }
+    delay_ms = @delays_ms.get(spot) else 0
+    if @statuses.get(spot) is some(status) { return FakeResponse { status, delay_ms } }
+    body = @bodies.get(spot) else return FakeResponse { status: 404, delay_ms }
+    FakeResponse { body, delay_ms }
   }
 }
 
@@ -1409,6 +1415,88 @@ test "any day's playout list agrees with the model after each of any shifts" (
       expect starts() == breaks.map(((id, begins, _)) => "{id} {Timecode.at(begins)}")
       expect rows() == model_rows(breaks, spots_of(fillers))
     }
+  })
+}
+
+type Scope = whole_day | one_break
+
+fn Scope.pack(self, id: Str) -> Reply {
+  match self {
+    :whole_day => pack_day()
+    :one_break => pack_break(id)
+  }
+}
+
+// A field of the day's only break, in a reply to this kind of request.
+fn Scope.path(self, field: Str) -> Text {
+  if self == :whole_day { "breaks.0.{field}" } else { field }
+}
+
+// Packs `b` at 0 s and again at 1 s, and returns both replies. The feed changes at 0.5 s.
+fn pack_twice(first: Scope, second: Scope, change_feed: concurrent fn()) -> (Reply, Reply) {
+  Peers.bodies["slow"] = `{"frames":375}`
+  Peers.delays_ms["slow"] = 2000
+  _ = put_break("b", "18:00:00;00", 1800, ["soap", "slow"])
+  tasks.all(
+    () => first.pack("b"),
+    () => {
+      wait(500ms)
+      change_feed()
+      wait(500ms)
+      second.pack("b")
+    },
+  )
+}
+
+test "a refusal fails its break, even if an earlier packing of it ends first" {
+  (first, second) = (each(Scope.all), each(Scope.all))
+  problem = each("malformed_length", "unknown_spot")
+  with_server(() => {
+    (_, reply) = pack_twice(first, second, () => {
+      Peers.bodies["soap"] = `{"frames":"x"}`
+      if problem == "unknown_spot" { Peers.statuses["soap"] = 404 }
+    })
+
+    expect reply.status() == 200 and reply.text_at(second.path("status")) == "failed"
+    expect reply.text_at(second.path("failures.0.problem")) == problem
+    failed_rows: List<Text> = ["b,soap,failed,,,{problem}", "b,slow,failed,,,"]
+    expect rows() == failed_rows
+
+    kill()
+    start([])
+    expect rows() == failed_rows
+  })
+}
+
+test "a later packing's lengths stand, whichever packing ends first" {
+  (first, second) = (each(Scope.all), each(Scope.all))
+  was_unknown = each(false, true)
+  first_ends_last = each(false, true)
+  with_server(() => {
+    if was_unknown { Peers.statuses["soap"] = 404 }
+    (earlier, later) = pack_twice(first, second, () => {
+      Peers.statuses.clear()
+      Peers.bodies["soap"] = `{"frames":500}`
+      if first_ends_last { Peers.delays_ms.clear() }
+    })
+
+    expect later.status() == 200 and later.text_at(second.path("status")) == "packed"
+    expect rows() == ["b,soap,placed,18:00:00;00,599,", "b,slow,placed,18:00:19;29,450,"]
+    expect earlier.status() == if first_ends_last and first == :one_break { 409 } else { 200 }
+    if first_ends_last and first == :whole_day { expect earlier.body == staff().get(day).body }
+  })
+}
+
+test "an outage doesn't replace a packing that overlapped it" {
+  (first, second) = (each(Scope.all), each(Scope.all))
+  with_server(() => {
+    (_, reply) = pack_twice(first, second, () => { Peers.statuses["soap"] = 503 })
+    match second {
+      :whole_day => expect reply.status() == 200 and reply.json_at("unpacked") == "[]"
+      :one_break => expect reply.status() == 409
+    }
+
+    expect rows() == ["b,soap,placed,18:00:00;00,899,", "b,slow,placed,18:00:29;29,450,"]
   })
 }
 
