@@ -8,6 +8,7 @@ import server/scenarios {
   peer_address, run_command, set_peer, start, wait,
 }
 import ./day_model { Clip, Plan, model_rows, model_shift, spots_of }
+import ./overlap_model { Packing, Scope, model_row_at }
 import ./timecode { Timecode }
 
 // The ingest feed on a good day: what it sends for each spot that it knows. It doesn't answer in
@@ -1418,8 +1419,6 @@ test "any day's playout list agrees with the model after each of any shifts" (
   })
 }
 
-type Scope = whole_day | one_break
-
 fn Scope.pack(self, id: Str) -> Reply {
   match self {
     :whole_day => pack_day()
@@ -1497,6 +1496,38 @@ test "an outage doesn't replace a packing that overlapped it" {
     }
 
     expect rows() == ["b,soap,placed,18:00:00;00,899,", "b,slow,placed,18:00:29;29,450,"]
+  })
+}
+
+// Sets what the feed says about soap to the next packing, which has this turn.
+fn answer_packing(packing: Packing, turn: Int) {
+  Peers.statuses.clear()
+  Peers.delays_ms["soap"] = packing.duration_ms(turn)
+  Peers.bodies["soap"] = json.object().put("frames", overlap_model.source_frames(turn)).finish()
+  match packing.reply {
+    :length => {}
+    :unknown_spot => Peers.statuses["soap"] = 404
+    :malformed_length => Peers.bodies["soap"] = "garbage"
+    :feed_down => Peers.statuses["soap"] = 503
+    :timed_out => Peers.delays_ms["soap"] = 60_000
+  }
+}
+
+test "however packings overlap, the settled one that began last stands" (packings: [Packing; 5]) {
+  set_time_limit(120s)
+  with_server(() => {
+    _ = put_break("b", "18:00:00;00", 1800, ["soap"])
+    began = Clock.monotonic()
+    _ = tasks.map_index(packings.size, turn => {
+      packing = packings[turn]
+      wait(1s * turn)
+      answer_packing(packing, turn)
+      expect packing.scope.pack("b").status() is 200 | 409
+
+      just_after = packing.end_ms(turn) + 50
+      wait(began + Duration.from_ms(just_after) - Clock.monotonic())
+      expect rows() == [model_row_at(packings, just_after)]
+    })
   })
 }
 
