@@ -5,8 +5,6 @@
    and rule 3 forbids the overlap. For now it gets 409, and nothing moves.
 2. May an earlier shift take breaks clean past one that stays? For now it may, since nothing
    overlaps, and the day then airs in its new order.
-3. Should a packing that's waiting for the feed survive a shift of its break? For now a shift counts
-   as an edit, so that packing isn't saved, and staff have to ask for it again.
 
 ## Rules that must always hold
 1. No spot falls behind. After every spot and every filler in a break, the frames aired so far are
@@ -16,8 +14,8 @@
 3. A break never runs longer than its slot, and never into another break.
 4. No spot is lost or aired twice. Each requested spot is in its break exactly once, or is listed
    as not fitting.
-5. No length is guessed. If the feed gives no good length for a spot, the breaks that were being
-   packed with it are reported and get no timecodes. If it's a filler, the list isn't saved.
+5. No length is guessed. A packing that gets no good length for a spot gives no timecodes to the
+   breaks that have it, and reports them unless it's stale. If it's a filler, the list isn't saved.
 6. The playout list never airs an old version of a break, or half of a packing, whatever is edited
    or shut down meanwhile.
 7. On a day with a list of fillers, each frame of a packed break's slot belongs to exactly one spot,
@@ -27,6 +25,9 @@
    never shows half of one.
 10. A shift never changes a break's status, which of its spots are placed, or the frames that any of
     them airs for.
+11. Of a break's overlapping packings that the feed settles, the one that began last stands, unless
+    the break is edited, shifted or deleted meanwhile. The feed settles a packing if it gives every
+    length, or refuses a spot (`unknown_spot` or `malformed_length`).
 
 ## Other rules
 - An id has 1 to 64 ASCII letters, digits, `-`, `_` or `.`, and begins with a letter or a digit.
@@ -56,10 +57,13 @@
 - Packing the day again carries on from the first break with a spot that didn't get its whole 5 s,
   and wraps around. Each request has time for at least one break, so every break gets its turn. A
   break that a request had no time for is `timed_out`, whatever was reported of it before.
-- An attempt isn't saved if, meanwhile, its break was edited, deleted or packed with another result,
-  or the feed refused one of its spots (`unknown_spot` or `malformed_length`). Packing one break then
-  gets 409, and packing a day shows that break as it now is. That holds even if the break was put
-  back as it had been. Another attempt that only met `feed_down` or `timed_out` doesn't count.
+- A packing is stale, and isn't saved, if its break was edited, shifted or deleted meanwhile, even if
+  it was put back as it had been. Packing one break then gets 409, unless the break is just as that
+  packing would have left it. Packing a day shows that break as it now is.
+- A settled packing is also stale once a settled one that began later has been saved, even if an
+  outage has failed the break since. Until then it's saved as it ends, and may air.
+- A packing that only met `feed_down` or `timed_out` is stale if a settled one was saved meanwhile.
+  It never makes another stale.
 - A day's packing is saved in one change. If a shutdown cuts it off first, it gets 504, and nothing
   is saved or blamed on the feed.
 - A date with no breaks is an empty day, and not a 404. Past days can be edited, and are kept.
@@ -91,6 +95,5 @@
 - If a break would start before 00:00:00;00 or run past midnight, the shift gets 400. Otherwise, if
   one would overlap another, it gets 409. Either way nothing moves.
 - A shift of 0, or one that finds no break to move, gets 200 and changes nothing.
-- To an attempt to pack a break, a shift that moves it is an edit, even if it's shifted back. But if
-  the break is then just as the attempt would have left it, the attempt gets 200.
+- To a packing that's under way, a shift that moves its break is an edit, even if it's shifted back.
 - Packing the day again carries on from the same break, wherever a shift has put it.

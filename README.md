@@ -65,7 +65,8 @@ If the programme before it overruns by 30 seconds, move that break and all later
 A break's `status` is `pending`, `packed` or `failed`. A packed one lists its spots as `placed` or
 `not_fitting`. A failed one has no timecodes, and its `failures` give each bad spot's `problem`:
 `feed_down`, `timed_out`, `unknown_spot` or `malformed_length`. Packing answers 200 either way, so
-check `status` or `unpacked`. Failures and spots that don't fit are also logged.
+check `status` or `unpacked`. Failures and spots that don't fit are also logged. If two packings of a
+break overlap, the one that began later stands, unless it only met an outage or a timeout.
 
 On a day with a list, a packed break also has `fillers`, in the form of `placed`, and a `slate` with
 a `start` and `frames` if any are left. Otherwise those are empty and null. Saving a list gets 502
@@ -139,10 +140,15 @@ the replies to saving and packing, and those about a list of fillers.
 **Changes while the feed is being asked.** Proved:
 - A packing isn't saved if its break was edited, shifted or deleted meanwhile, even if it was then
   put back as it had been. If nothing happened to the break, the packing is saved.
+- Of overlapping packings that the feed settles, the one that began last stands. Once it's saved, no
+  earlier one can be, and saving an earlier one doesn't stop it.
+- A packing that the feed doesn't settle isn't saved if a settled one was saved meanwhile, and
+  doesn't stop any other.
+- A packing counts as begun before it asks the feed.
 - A list of fillers is saved just if nobody saved or deleted that day's list meanwhile.
 
-Only tested: that "meanwhile" begins before the feed is asked. So is that a slow packing isn't saved
-over a later request that packed the same break, or found a spot of it unknown or malformed.
+Only tested: which of the feed's answers settle a packing, and that for a list of fillers,
+"meanwhile" begins before the feed is asked.
 
 **Shifts.** Proved, for any day and any shift:
 - Each break of that day that starts at or after `from` moves by just the `frames` that were sent.

@@ -27,10 +27,17 @@ pub fn Outcome.is_settled(self) -> Bool {
   }
 }
 
-// A break gets a new `revision` whenever it's added, edited, shifted or settled. An attempt to pack
-// it keeps the revision that it began from, which is how a stale one is known.
-pub data Break { slot: Slot, spots: SpotList, outcome: Outcome = :pending, revision: Int = 0 }
-  where is_for_spots(outcome, spots)
+// Revisions come from one counter, so they say what happened first. A packing takes one as it
+// begins, which is how a stale one is known.
+pub data Break {
+  slot: Slot,
+  spots: SpotList,
+  outcome: Outcome = :pending,
+  // When it was last added, edited, shifted or settled.
+  revision: Int = 0,
+  // The same, except that a packing that settled it counts from when it began.
+  as_of: Int = 0,
+} where is_for_spots(outcome, spots)
 
 // A packed break has a length for each of its own spots, in order, and for no others.
 fn is_for_spots(outcome: Outcome, spots: [SpotId]) -> Bool {
@@ -49,7 +56,7 @@ pub fn Break.is_same_but_for_start(self, other: Break) -> Bool {
 
 // `answers` has to have each of the break's spots.
 pub fn Break.with_answers(self, answers: Map<SpotId, Answer>) -> Break {
-  claim result.slot == @slot and result.spots == @spots and result.revision == @revision
+  claim result.slot == @slot and result.spots == @spots
 
   // The break is packed if the feed gave a length for every spot, and then with just those lengths.
   claim (result.outcome is :packed(_)) == @spots.all(id => answers.get(id) is some(:length(_)))

@@ -1,4 +1,5 @@
-// The routes that pack breaks. Each reads its breaks, asks the feed, and then saves in one change.
+// The routes that pack breaks. Each takes a revision to show when it began, asks the feed, and then
+// saves its breaks in one change.
 import error
 import logging
 import settings
@@ -25,20 +26,25 @@ pub fn add_routes(edit router: http.Router<Text>) {
 // and an outage of the feed can't cost the day what it has.
 fn pack_day(caller: Staff<Text>, request: Request, date: Date) -> Response {
   // All that's saved comes from the feed's answers to this request.
-  claim before State.save_attempts(_, _, saved) {
+  claim before State.save_attempts(_, _, saved, _) {
     any Feed.measure(_, _) returned survey {
       every (_, attempt) in saved { Break.with_answers(_, survey.answers) returned attempt }
     }
   }
 
-  waiting = database.read(request, state => state.waiting_on(date))
+  // It takes its revision before it asks the feed, and is saved as of that one.
+  claim before Feed.measure(_, _) { State.begin_packing returned _ }
+  claim before State.save_attempts(_, _, _, as_of) { State.begin_packing returned as_of }
+
+  (began, waiting) =
+    database.change(caller, (state, _) => (state.begin_packing(), state.waiting_on(date)))
   survey = settings.Given<Feed>.get().measure(waiting.flat_map(((_, row)) => row.spots))
   attempts = waiting.map(((id, row)) => (copy id, row.with_answers(survey.answers)))
   first_late = waiting.first_where(((_, row)) => row.spots.any(spot => survey.late.has(spot)))
   for (id, attempt) in attempts { log_problems(date, id, attempt) }
   database.write(request, caller, (state, _) => {
-    // A break that changed meanwhile isn't saved over, and the reply shows it as it is now.
-    state.save_attempts(date, attempts)
+    // A stale attempt isn't saved, and the reply shows its break as it is now.
+    state.save_attempts(date, attempts, began)
 
     // The first late break may have been shifted meanwhile.
     state.set_resume_point(
@@ -51,15 +57,21 @@ fn pack_day(caller: Staff<Text>, request: Request, date: Date) -> Response {
 
 // A failure of the feed is a result to save and report, so it gets 200 too.
 fn pack_break(caller: Staff<Text>, request: Request, date: Date, id: BreakId) -> Response {
-  claim before State.save_attempt(_, _, _, saved) {
+  claim before State.save_attempt(_, _, _, saved, _) {
     any Feed.measure(_, _) returned survey { Break.with_answers(_, survey.answers) returned saved }
   }
 
-  seen = error.found(database.read(request, state => state.breaks.get((date, id))))
+  claim before Feed.measure(_, _) { State.begin_packing returned _ }
+  claim before State.save_attempt(_, _, _, _, as_of) { State.begin_packing returned as_of }
+
+  (began, seen) = database.change(caller, (state, _) => {
+    (state.begin_packing(), error.found(state.breaks.get((date, id))))
+  })
+
   attempt = seen.with_answers(settings.Given<Feed>.get().measure(seen.spots).answers)
   log_problems(date, id, attempt)
   database.write(request, caller, (state, _) => {
-    if not state.save_attempt(date, id, attempt) {
+    if not state.save_attempt(date, id, attempt, began) {
       fail error.conflict("The break changed while it was being packed.", code: "changed")
     }
 

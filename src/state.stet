@@ -110,7 +110,7 @@ pub fn State.save_plan(edit self, date: Date, id: Str, slot: Slot, spots: SpotLi
     fail error.conflict("That slot overlaps another break.")
   }
 
-  row = Break { ..plan, revision: @new_revision() }
+  row = @revised(plan)
   @breaks.put((date, id), row)
   row
 }
@@ -166,7 +166,7 @@ pub fn State.shift(edit self, date: Date, shift: Shift) {
     }
 
     if slots[at] == row.slot { continue }
-    @breaks.put((date, id), Break { ..row, slot: slots[at], revision: @new_revision() })
+    @breaks.put((date, id), @revised(Break { ..row, slot: slots[at] }))
   }
 
   // The break that packing was to carry on from keeps its turn.
@@ -176,46 +176,88 @@ pub fn State.shift(edit self, date: Date, shift: Shift) {
   }
 }
 
-// Saves an attempt to pack a break, unless the break has been edited, deleted or settled since the
-// attempt began. Returns whether the break is now as the attempt says.
-pub fn State.save_attempt(edit self, date: Date, id: Str, attempt: Break) -> Bool {
-  // A stale attempt changes nothing. `State.rules` says when a revision is retired.
-  claim if (old self).has_retired((date, id), attempt.revision) { identical(self, old self) }
+// Returns the revision at which a packing begins. It has to be taken before the feed is asked.
+pub fn State.begin_packing(edit self) -> Int {
+  claim old @last_revision < result <= @last_revision
+  claim identical(self, State { ..old self, last_revision: @last_revision })
+
+  // It's in time for every break, until something happens to that break.
+  claim if (old self).has_known_revisions() {
+    every key: (Date, Text) {
+      if @breaks.row(key) is not none {
+        @is_in_time(key, result, is_settled: true) and @is_in_time(key, result, is_settled: false)
+      }
+    }
+  }
+
+  @new_revision()
+}
+
+// Saves an attempt to pack a break, unless it's stale. Returns whether the break is now as the
+// attempt says. `began` is from `begin_packing`.
+pub fn State.save_attempt(edit self, date: Date, id: Str, attempt: Break, began: Int) -> Bool {
+  require began <= @last_revision
+
+  // A stale attempt changes nothing. `State.rules` says when one becomes stale.
+  claim if (old self).is_stale((date, id), began, attempt.outcome.is_settled()) {
+    identical(self, old self)
+  }
 
   // One that's up to date is saved.
-  claim if (old self).is_up_to_date((date, id), attempt) { result }
+  claim if (old self).is_up_to_date((date, id), attempt, began) { result }
   claim result == @has_saved((date, id), attempt)
   claim @breaks.differs_only_at(old @breaks, (date, id)) and keeps_plans(old self, self)
 
-  // One that settles its break makes the others stale, even if it only confirms what was saved.
-  claim if (old self).is_up_to_date((date, id), attempt) and attempt.outcome.is_settled() {
-    @breaks.row((date, id)) is some(row) and row.revision > old @last_revision
+  // Of settled attempts, the last to begin stands. If it ends first, it makes the earlier ones
+  // stale, even if it only confirms what was saved. If it ends last, they haven't got in its way.
+  claim if (old self).is_up_to_date((date, id), attempt, began) and attempt.outcome.is_settled() {
+    @has_settled((date, id), began, ended: old @last_revision)
   }
+
+  claim leaves_later_in_time(old self, self, began)
+
+  // One that isn't settled is in nobody's way.
+  claim if not attempt.outcome.is_settled() { keeps_revisions(old self, self, (date, id)) }
 
   current = @breaks.get((date, id)) else return false
   if not current.has_same_plan(attempt) { return false }
-  if current.revision != attempt.revision { return current.outcome == attempt.outcome }
 
-  // An attempt that got no answer keeps the revision, so it isn't in the way of one that does.
-  revision = if attempt.outcome.is_settled() { @new_revision() } else { current.revision }
-  @breaks.put((date, id), Break { ..attempt, revision })
+  // A settled attempt gives way to one that began after it, and any other to one that ended after
+  // it began. Both give way to an edit.
+  is_settled = attempt.outcome.is_settled()
+  if began <= (if is_settled { current.as_of } else { current.revision }) {
+    return current.outcome == attempt.outcome
+  }
+
+  // An attempt that got no answer keeps the revisions, so it isn't in the way of one that does.
+  row = Break { ..current, outcome: attempt.outcome }
+  @breaks.put(
+    (date, id),
+    if is_settled { Break { ..row, revision: @new_revision(), as_of: began } } else { row },
+  )
   true
 }
 
 // Saves those of a day's attempts that aren't stale.
-pub fn State.save_attempts(edit self, date: Date, attempts: [(Text, Break)]) {
-  claim keeps_plans(old self, self) and ignores_stale(old self, self, date, attempts)
-  claim if attempts.all_distinct(each => each.0) { saves_the_rest(old self, self, date, attempts) }
+pub fn State.save_attempts(edit self, date: Date, attempts: [(Text, Break)], began: Int) {
+  require began <= @last_revision
+  claim keeps_plans(old self, self) and ignores_stale(old self, self, date, attempts, began)
+  claim leaves_later_in_time(old self, self, began)
+  claim if attempts.all_distinct(each => each.0) {
+    saves_the_rest(old self, self, date, attempts, began)
+  }
 
   for at, (id, attempt) in attempts {
-    invariant keeps_plans(old self, self) and ignores_stale(old self, self, date, attempts[..at])
+    invariant keeps_plans(old self, self)
+      and ignores_stale(old self, self, date, attempts[..at], began)
+      and leaves_later_in_time(old self, self, began)
 
     // Each attempt is for another break, so none undoes an earlier one or makes a later one stale.
     invariant if attempts.all_distinct(each => each.0) {
-      saves_the_rest(old self, self, date, attempts[..at])
+      saves_the_rest(old self, self, date, attempts[..at], began)
     }
 
-    _ = @save_attempt(date, id, attempt)
+    _ = @save_attempt(date, id, attempt, began)
   }
 }
 
@@ -247,6 +289,12 @@ pub fn State.delete_fillers(edit self, date: Date) {
 fn State.new_revision(edit self) -> Int {
   @last_revision += 1
   @last_revision
+}
+
+// A break that has just been added, edited or shifted, so that every packing under way is stale.
+fn State.revised(edit self, take row: Break) -> Break {
+  revision = @new_revision()
+  Break { ..row, revision, as_of: revision }
 }
 
 fn State.is_free(self, date: Date, slot: Slot, apart_from: Str) -> Bool {
@@ -307,6 +355,18 @@ pub State is saved_state.Stored {
     )
     proved require kept_revised
 
+    // `as_of` only moves on, to a revision that's been given out, and an edit needs a new one.
+    in_order = breaks.all_changes(before.breaks, (_, old_row, new_row) => {
+      row = new_row else return true
+      if before.last_revision < row.as_of <= last_revision { return true }
+      was = old_row else return false
+      was.has_same_plan(row) and (row.as_of == was.as_of or was.as_of < row.as_of <= last_revision)
+    })
+
+    kept_in_order =
+      tx.keeps_rule("a break never goes back to before an edit or a packing", in_order)
+    proved require kept_in_order
+
     fillers_revised = fillers.all_changes(before.fillers, (_, old_row, new_row) => {
       new_row is some(row) and row.revision > (old_row?.revision else 0)
     })
@@ -319,11 +379,8 @@ pub State is saved_state.Stored {
     if not tx.skips_proof {
       proved require if before.has_no_overfull_day() { after.has_no_overfull_day() }
       proved require if before.has_no_shared_frame() { after.has_no_shared_frame() }
-      proved require if before.has_known_revisions() {
-        after.has_known_revisions() and retires_what_changes(before, after)
-      }
-
-      proved require keeps_retired(before, after)
+      proved require if before.has_known_revisions() { after.has_known_revisions() }
+      proved require outdates_what_changes(before, after) and keeps_stale(before, after)
       proved require revises_fillers(before, after)
     }
   }
@@ -386,20 +443,27 @@ spec fn is_shifted(
       and now.spots == was.spots
       and now.outcome == was.outcome
       and before.last_revision < now.revision <= after.last_revision
+      and now.as_of == now.revision
   } else {
     after.breaks.row(key) == before.breaks.row(key)
   }
 }
 
-// Whether this revision has been given out, and isn't the one that the break has now.
-spec fn State.has_retired(self, key: (Date, Text), revision: Int) -> Bool {
-  revision <= @last_revision and @breaks.row(key)?.revision != revision
+// Whether a packing that began at this revision has begun, and can no longer be saved.
+spec fn State.is_stale(self, key: (Date, Text), began: Int, is_settled: Bool) -> Bool {
+  began <= @last_revision and not @is_in_time(key, began, is_settled)
+}
+
+spec fn State.is_in_time(self, key: (Date, Text), began: Int, is_settled: Bool) -> Bool {
+  @breaks.row(key) is some(row) and began > if is_settled { row.as_of } else { row.revision }
 }
 
 // No break has a revision that's still to be given out.
 spec fn State.has_known_revisions(self) -> Bool {
   every key: (Date, Text) {
-    if @breaks.row(key) is some(row) { row.revision <= @last_revision }
+    if @breaks.row(key) is some(row) {
+      row.revision <= @last_revision and row.as_of <= @last_revision
+    }
   }
 }
 
@@ -409,22 +473,32 @@ pub proof fn new_state_is_valid() {
     and State {}.has_known_revisions()
 }
 
-// Editing, deleting or settling a break retires its revision.
-spec fn retires_what_changes(before: State, after: State) -> Bool {
+// Editing, shifting or deleting a break makes every packing of it that has begun stale. Settling it
+// does that to those that the feed doesn't settle.
+spec fn outdates_what_changes(before: State, after: State) -> Bool {
   every key: (Date, Text) {
-    if before.breaks.row(key) is some(was) and not after.has_retired(key, was.revision) {
-      after.breaks.row(key) is some(now)
-        and have_same_plan(was, now)
-        and (now == was or not now.outcome.is_settled())
+    every began: Int {
+      if before.breaks.row(key) is some(was) and began <= before.last_revision {
+        if after.breaks.row(key) is some(now) and have_same_plan(was, now) {
+          now == was
+            or not now.outcome.is_settled()
+            or after.is_stale(key, began, is_settled: false)
+        } else {
+          after.is_stale(key, began, is_settled: true)
+            and after.is_stale(key, began, is_settled: false)
+        }
+      }
     }
   }
 }
 
-// A revision never comes back, even if its break is put back as it was.
-spec fn keeps_retired(before: State, after: State) -> Bool {
+// A stale packing stays stale, even if its break is put back as it was.
+spec fn keeps_stale(before: State, after: State) -> Bool {
   every key: (Date, Text) {
-    every revision: Int {
-      if before.has_retired(key, revision) { after.has_retired(key, revision) }
+    every began: Int {
+      every is_settled: Bool {
+        if before.is_stale(key, began, is_settled) { after.is_stale(key, began, is_settled) }
+      }
     }
   }
 }
@@ -443,12 +517,38 @@ spec fn changes_only_fillers(before: State, after: State, date: Date) -> Bool {
     and after.fillers.differs_only_at(before.fillers, date)
 }
 
-spec fn State.is_up_to_date(self, key: (Date, Text), attempt: Break) -> Bool {
-  have_same_plan(@breaks.row(key), attempt) and @breaks.row(key)?.revision == attempt.revision
+spec fn State.is_up_to_date(self, key: (Date, Text), attempt: Break, began: Int) -> Bool {
+  have_same_plan(@breaks.row(key), attempt)
+    and @is_in_time(key, began, attempt.outcome.is_settled())
 }
 
 spec fn State.has_saved(self, key: (Date, Text), attempt: Break) -> Bool {
   have_same_plan(@breaks.row(key), attempt) and @breaks.row(key)?.outcome == attempt.outcome
+}
+
+// Every packing that began no later than `began` is stale. So is every one that began by `ended`,
+// unless the feed settles it.
+spec fn State.has_settled(self, key: (Date, Text), began: Int, ended: Int) -> Bool {
+  every other: Int {
+    (if other <= began { @is_stale(key, other, is_settled: true) })
+      and (if other <= ended { @is_stale(key, other, is_settled: false) })
+  }
+}
+
+// A packing that began after `began`, and that the feed settles, can be saved if it could before.
+spec fn leaves_later_in_time(before: State, after: State, began: Int) -> Bool {
+  every key: (Date, Text) {
+    every later: Int {
+      if later > began and before.is_in_time(key, later, is_settled: true) {
+        after.is_in_time(key, later, is_settled: true)
+      }
+    }
+  }
+}
+
+spec fn keeps_revisions(before: State, after: State, key: (Date, Text)) -> Bool {
+  after.breaks.row(key)?.revision == before.breaks.row(key)?.revision
+    and after.breaks.row(key)?.as_of == before.breaks.row(key)?.as_of
 }
 
 spec fn have_same_plan(row: Break?, other: Break) -> Bool {
@@ -462,23 +562,43 @@ spec fn keeps_plans(before: State, after: State) -> Bool {
     after.breaks.row(key) == was
       or (after.breaks.row(key) is some(now)
         and have_same_plan(was, now)
+        and (was?.as_of == now.as_of or (was?.as_of else 0) < now.as_of <= after.last_revision)
         and (before.last_revision < now.revision <= after.last_revision
           or (was?.revision == now.revision and not now.outcome.is_settled())))
   }
 }
 
 // A break only changes if there's an attempt for it that isn't stale.
-spec fn ignores_stale(before: State, after: State, date: Date, attempts: [(Text, Break)]) -> Bool {
+spec fn ignores_stale(
+  before: State,
+  after: State,
+  date: Date,
+  attempts: [(Text, Break)],
+  began: Int,
+) -> Bool {
   every key: (Date, Text) {
     after.breaks.row(key) == before.breaks.row(key) or any (id, attempt) in attempts {
-      key == (date, id) and not before.has_retired(key, attempt.revision)
+      key == (date, id) and not before.is_stale(key, began, attempt.outcome.is_settled())
     }
   }
 }
 
 // Every attempt that's up to date is saved.
-spec fn saves_the_rest(before: State, after: State, date: Date, attempts: [(Text, Break)]) -> Bool {
+spec fn saves_the_rest(
+  before: State,
+  after: State,
+  date: Date,
+  attempts: [(Text, Break)],
+  began: Int,
+) -> Bool {
   every (id, attempt) in attempts {
-    if before.is_up_to_date((date, id), attempt) { after.has_saved((date, id), attempt) }
+    if before.is_up_to_date((date, id), attempt, began) {
+      after.has_saved((date, id), attempt)
+        and if attempt.outcome.is_settled() {
+          after.has_settled((date, id), began, ended: before.last_revision)
+        } else {
+          keeps_revisions(before, after, (date, id))
+        }
+    }
   }
 }

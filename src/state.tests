@@ -14,10 +14,7 @@ fn allows(before: State, change: fn(edit State)) -> Bool {
 
 // Whether the rules let `row` be saved under this key, with a new revision.
 fn may_put(before: State, date: Date, id: Str, row: Break) -> Bool {
-  allows(before, (edit after) => {
-    revision = after.new_revision()
-    after.breaks.put((date, id), Break { ..row, revision })
-  })
+  allows(before, (edit after) => after.breaks.put((date, id), after.revised(row)))
 }
 
 fn empty_break(start: Int, frames: Int) -> Break {
@@ -119,6 +116,28 @@ test "editing or settling a break gives it a new revision" {
 
   unanswered = Break { ..second, outcome: failed_with([:feed_down, :timed_out]) }
   expect allows(state, (edit after) => after.breaks.put(key, unanswered))
+}
+
+test "a break never goes back to before an edit or a packing" {
+  var state = State {}
+  key = (march(1), "news")
+  pending = state.save_plan(march(1), "news", Slot { start: 100, frames: 50 }, [])
+  packed = Break { ..pending, outcome: :packed([]) }
+  (first, second, third) = (state.begin_packing(), state.begin_packing(), state.begin_packing())
+  expect state.save_attempt(march(1), "news", packed, second)
+
+  moved = Break { ..packed, slot: Slot { start: 200, frames: 50 } }
+  for (row, as_of, is_allowed) in [
+    (packed, first, false),
+    (packed, third, true),
+    (packed, state.last_revision + 2, false),
+    (moved, third, false),
+    (moved, state.last_revision + 1, true),
+  ] {
+    expect is_allowed == allows(state, (edit after) => {
+      after.breaks.put(key, Break { ..row, revision: after.new_revision(), as_of })
+    })
+  }
 }
 
 test "changing a day's fillers raises their revision" {
