@@ -1225,6 +1225,22 @@ test "a shift into a break that stays gets 409, and one clean past it rotates th
   })
 }
 
+test "a shift can't take a break past one that stays, and can be undone" {
+  with_server(() => {
+    _ = put_break("a", "01:00:00;00", 1800, ["tea"])
+    _ = put_break("b", "01:10:00;00", 1800, ["tea"])
+    packed = pack_day()
+    for (frames, status) in [(-35_964, 409), (-19_782, 409), (-16_183, 409), (-200_000, 400)] {
+      expect shift("01:10:00;00", frames).status() == status
+      expect staff().get(day).body == packed.body
+    }
+
+    expect shift("01:10:00;00", -16_182).status() == 200
+    expect starts() == ["a 01:00:00;00", "b 01:01:00;02"]
+    expect shift("01:01:00;02", 16_182).body == packed.body
+  })
+}
+
 test "packing doesn't undo a shift that's made meanwhile, and isn't saved even if it's shifted back" {
   is_shifted_back = each(false, true)
   with_server(() => {
