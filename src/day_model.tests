@@ -88,7 +88,7 @@ pub fn model_rows(breaks: [(Text, Int, Plan)], list: [Spot]) -> List<Text> {
   rows
 }
 
-// The status that a shift gets. If it's 200, `breaks` are moved, and left in airing order.
+// The status that a shift gets. `breaks` are in airing order, and are moved if it's 200.
 pub fn model_shift(edit breaks: List<(Text, Int, Plan)>, from: Int, frames: Int) -> Int {
   var moved = copy breaks, taken = List<Int>()
   for edit each_break in moved {
@@ -98,6 +98,7 @@ pub fn model_shift(edit breaks: List<(Text, Int, Plan)>, from: Int, frames: Int)
 
   if taken.any(frame => frame < 0 or frame >= 2_589_408) { return 400 }
   if Set.of(taken).size < taken.size { return 409 }
-  breaks = moved.sorted_by(each_break => each_break.1)
+  if moved.sorted_by(each_break => each_break.1) != moved { return 409 }
+  breaks = moved
   200
 }

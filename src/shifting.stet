@@ -17,6 +17,15 @@ pub fn Shift.applied_to(self, slots: [Slot]) -> List<Slot> {
     }
   }
 
+  // The slots air in the same order as before.
+  claim if succeeds {
+    every one in 0..slots.size {
+      every other in 0..slots.size {
+        if slots[one].start < slots[other].start { result[one].start < result[other].start }
+      }
+    }
+  }
+
   // It's only refused if a slot would leave the day, or two would share a frame.
   claim succeeds == every at, slot in slots {
     @keeps_in_day(slot) and every earlier in 0..at { @keeps_apart(slots[earlier], slot) }

@@ -136,6 +136,9 @@ pub fn State.shift(edit self, date: Date, shift: Shift) {
     every key: (Date, Text) { is_shifted(old self, self, date, shift, key) }
   }
 
+  // No break ever comes to air ahead of one that it followed.
+  claim keeps_order(old self, self)
+
   claim every day: Date {
     @breaks.count_in(:under(day)) == (old @breaks).count_in(:under(day))
   }
@@ -447,6 +450,22 @@ spec fn is_shifted(
   } else {
     after.breaks.row(key) == before.breaks.row(key)
   }
+}
+
+spec fn keeps_order(before: State, after: State) -> Bool {
+  every date: Date {
+    every first: Text {
+      every second: Text {
+        if before.airs_before(date, first, second) { after.airs_before(date, first, second) }
+      }
+    }
+  }
+}
+
+spec fn State.airs_before(self, date: Date, first: Text, second: Text) -> Bool {
+  @breaks.row((date, first)) is some(one)
+    and @breaks.row((date, second)) is some(other)
+    and one.slot.start < other.slot.start
 }
 
 // Whether a packing that began at this revision has begun, and can no longer be saved.
