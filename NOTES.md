@@ -1,10 +1,7 @@
 # Notes
 
 ## Open questions
-1. What should an earlier shift do if it would run into a break that stays? The ticket doesn't say,
-   and rule 3 forbids the overlap. For now it gets 409, and nothing moves.
-2. May an earlier shift take breaks clean past one that stays? For now it may, since nothing
-   overlaps, and the day then airs in its new order.
+None.
 
 ## Rules that must always hold
 1. No spot falls behind. After every spot and every filler in a break, the frames aired so far are
@@ -28,6 +25,7 @@
 11. Of a break's overlapping packings that the feed settles, the one that began last stands, unless
     the break is edited, shifted or deleted meanwhile. The feed settles a packing if it gives every
     length, or refuses a spot (`unknown_spot` or `malformed_length`).
+12. A shift never changes the order in which a day's breaks air.
 
 ## Other rules
 - An id has 1 to 64 ASCII letters, digits, `-`, `_` or `.`, and begins with a letter or a digit.
@@ -90,10 +88,10 @@
 - A shift moves each break of its day that starts at or after `from`. One that starts before `from`
   stays, even if it's under way then.
 - Only the start moves. A break keeps its status, its lengths and its failures, and the feed isn't
-  asked. Fillers follow the day's new order.
+  asked.
 - `frames` is a whole number, at most a day (2,589,408) either way.
 - If a break would start before 00:00:00;00 or run past midnight, the shift gets 400. Otherwise, if
-  one would overlap another, it gets 409. Either way nothing moves.
+  one would overlap or pass a break that stays, it gets 409. Either way nothing moves.
 - A shift of 0, or one that finds no break to move, gets 200 and changes nothing.
 - To a packing that's under way, a shift that moves its break is an edit, even if it's shifted back.
 - Packing the day again carries on from the same break, wherever a shift has put it.

@@ -73,9 +73,9 @@ a `start` and `frames` if any are left. Otherwise those are empty and null. Savi
 with `failures` if a filler has no good length, and 409 if the list changed while the feed was asked.
 
 A shift keeps each break's status and packing. It gets 400 if a break would leave the day, and 409
-if one would overlap a break that stays. Sending it twice moves the breaks twice, so to retry safely,
-send both with the same `Idempotency-Key` header. The repeat then gets the first reply, or 409
-`already_done` if that was too large to keep.
+if one would overlap or pass a break that stays. Sending it twice moves the breaks twice, so to retry
+safely, send both with the same `Idempotency-Key` header. The repeat then gets the first reply, or
+409 `already_done` if that was too large to keep.
 
 ## What's proved, and what isn't
 The proofs take the word of Stet's libraries, such as the store, and suppose that memory and time
@@ -153,8 +153,9 @@ Only tested: which of the feed's answers settle a packing, and that for a list o
 **Shifts.** Proved, for any day and any shift:
 - Each break of that day that starts at or after `from` moves by just the `frames` that were sent.
   No other break changes, and nor does any list of fillers.
-- It's refused just if a break would leave the day or overlap another, and then nothing moves. One
-  of 0, or with no break to move, changes nothing.
+- It never changes the order in which a day's breaks air.
+- It's refused just if a break would leave the day, or overlap or pass another, and then nothing
+  moves. One of 0, or with no break to move, changes nothing.
 - A break that moves keeps its status and its failures. The same spots are placed, for the same
   frames, and each one's timecode moves as far as the break.
 

@@ -1204,7 +1204,7 @@ test "a shift leaves other days alone" {
   })
 }
 
-test "a shift into a break that stays gets 409, and one clean past it rotates the fillers anew" {
+test "a shift into or past a break that stays gets 409, and the fillers stay as they were" {
   with_server(() => {
     _ = put_fillers(["p15", "q15"])
     _ = put_break("a", "18:00:15;00", 450, [])
@@ -1212,16 +1212,9 @@ test "a shift into a break that stays gets 409, and one clean past it rotates th
     _ = put_break("c", "19:00:00;00", 450, ["tea"])
     packed = pack_day()
     expect rows()[..2] == ["a,p15,filler,18:00:15;00,450,", "b,q15,filler,18:00:30;00,450,"]
-    for frames in [-1, -899] {
+    for frames in [-1, -899, -900] {
       expect shift("18:00:30;00", frames).status() == 409 and staff().get(day).body == packed.body
     }
-
-    expect shift("18:00:30;00", -900).status() == 200
-    expect rows() == [
-      "b,p15,filler,18:00:00;00,450,",
-      "a,q15,filler,18:00:15;00,450,",
-      "c,tea,placed,18:59:30;00,450,",
-    ]
   })
 }
 
@@ -1375,8 +1368,9 @@ test "packing a day carries on from the same break after a shift" {
   (from, frames) = each(
     ("00:00:00;00", -1),
     ("00:00:00;00", 200_000),
-    ("11:00:00;00", -500_000),
-    ("12:00:00;00", -500_000),
+    ("00:00:00;00", -500_000),
+    ("11:00:00;00", -100_000),
+    ("12:00:00;00", -100_000),
   )
 
   is_during_packing = each(false, true)

@@ -9,7 +9,7 @@ pub type ShiftFrames = Int where -frames_per_day <= it <= frames_per_day
 pub data Shift { from: DayFrame, frames: ShiftFrames }
 
 // Returns where each of a day's slots is after the shift. It fails with 400 if one would leave the
-// day, and otherwise with 409 if two would overlap.
+// day, and otherwise with 409 if two would overlap or change places.
 pub fn Shift.applied_to(self, slots: [Slot]) -> List<Slot> {
   claim if succeeds {
     result.size == slots.size and every at, slot in slots {
@@ -26,9 +26,9 @@ pub fn Shift.applied_to(self, slots: [Slot]) -> List<Slot> {
     }
   }
 
-  // It's only refused if a slot would leave the day, or two would share a frame.
+  // It's only refused if a slot would leave the day, or two would share a frame or change places.
   claim succeeds == every at, slot in slots {
-    @keeps_in_day(slot) and every earlier in 0..at { @keeps_apart(slots[earlier], slot) }
+    @keeps_in_day(slot) and every earlier in 0..at { @keeps_clear(slots[earlier], slot) }
   }
 
   var shifted = List<Slot>()
@@ -51,6 +51,14 @@ pub fn Shift.applied_to(self, slots: [Slot]) -> List<Slot> {
     }
   }
 
+  for at, slot in slots {
+    for earlier in 0..at {
+      if (slots[earlier].start < slot.start) != (shifted[earlier].start < shifted[at].start) {
+        fail error.conflict("A break would pass another.")
+      }
+    }
+  }
+
   shifted
 }
 
@@ -63,7 +71,11 @@ pub spec fn Shift.keeps_in_day(self, slot: Slot) -> Bool {
   0 <= @start_of(slot) <= 2_589_408 - slot.frames
 }
 
-pub spec fn Shift.keeps_apart(self, one: Slot, other: Slot) -> Bool {
-  @start_of(one) + one.frames <= @start_of(other)
-    or @start_of(other) + other.frames <= @start_of(one)
+// Whichever starts first before the shift has ended, after it, by the time that the other starts.
+pub spec fn Shift.keeps_clear(self, one: Slot, other: Slot) -> Bool {
+  if one.start < other.start {
+    @start_of(one) + one.frames <= @start_of(other)
+  } else {
+    @start_of(other) + other.frames <= @start_of(one)
+  }
 }

@@ -19,13 +19,12 @@ test "a slot may reach the day's first or last frame, and no further" {
   expect starts_after(from: 0, frames: last + 1, [0]) fails error.Error { status: 400, .. }
 }
 
-test "a slot may touch or pass one that stays, but not overlap it" {
+test "a slot may touch one that stays, but not overlap it or pass it" {
   expect starts_after(from: 900, frames: -300, [500, 900]) == [500, 600]
-  expect starts_after(from: 900, frames: -500, [500, 900]) == [500, 400]
-  expect starts_after(from: 900, frames: each(-301, -400, -499), [500, 900]) fails error.Error {
-    status: 409,
-    ..,
-  }
+
+  frames = each(-301, -400, -499, -500, -900)
+  expect starts_after(from: 900, frames, [500, 900]) fails error.Error { status: 409, .. }
+  expect starts_after(from: 900, frames, [900, 500]) fails error.Error { status: 409, .. }
 }
 
 test "an overlap is found even if the first slot to move is clear" {
@@ -35,6 +34,7 @@ test "an overlap is found even if the first slot to move is clear" {
   }
 }
 
-test "leaving the day is reported before an overlap" {
+test "leaving the day is reported before an overlap or a pass" {
+  expect starts_after(from: 900, frames: -901, [500, 900]) fails error.Error { status: 400, .. }
   expect starts_after(from: 900, frames: -901, [0, 900]) fails error.Error { status: 400, .. }
 }

@@ -127,7 +127,7 @@ pub fn State.delete(edit self, date: Date, id: Str) {
 // Moves all of a shift's breaks, or fails and moves none. Each gets a new revision, so an attempt
 // to pack it that began before the shift is stale.
 pub fn State.shift(edit self, date: Date, shift: Shift) {
-  // It's only refused if a break would leave the day or overlap another, and then nothing moves.
+  // It's only refused if a break would leave the day, or overlap or pass another. Then none moves.
   claim succeeds == (old self).has_room_to_shift(date, shift)
   claim if fails { identical(self, old self) }
 
@@ -421,7 +421,7 @@ spec fn State.has_room_to_shift(self, date: Date, shift: Shift) -> Bool {
     if @breaks.row((date, id)) is some(row) {
       shift.keeps_in_day(row.slot) and every other_id: Text {
         if other_id != id and @breaks.row((date, other_id)) is some(other) {
-          shift.keeps_apart(row.slot, other.slot)
+          shift.keeps_clear(row.slot, other.slot)
         }
       }
     }
