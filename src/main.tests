@@ -27,6 +27,10 @@ shared type FakeFeed {
   // Other statuses and delays, for the spots that have them. A call gets those of when it came.
   statuses: Map<Text, Int> = Map(),
   delays_ms: Map<Text, Int> = Map(),
+  // It answers 429 to a call that comes while this many are open.
+  call_limit: Int? = none,
+  open_until: List<Moment> = [],
+  most_open: Int = 0,
 }
 
 FakeFeed is Peers {
@@ -34,6 +38,11 @@ FakeFeed is Peers {
     ["GET", "spots", spot] = request.route else panic("the feed has no such route")
     if spot.starts_with("hung") { return FakeResponse { delay_ms: 60_000 } }
     delay_ms = @delays_ms.get(spot) else 0
+    @open_until.retain(end => end > request.at)
+    @most_open = max(@most_open, @open_until.size + 1)
+    if @open_until.size == @call_limit { return FakeResponse { status: 429 } }
+    @open_until.push(request.at + Duration.from_ms(delay_ms))
+
     if @statuses.get(spot) is some(status) { return FakeResponse { status, delay_ms } }
     body = @bodies.get(spot) else return FakeResponse { status: 404, delay_ms }
     FakeResponse { body, delay_ms }
@@ -1538,6 +1547,52 @@ test "however packings overlap, the settled one that began last stands" (packing
       wait(began + Duration.from_ms(just_after) - Clock.monotonic())
       expect rows() == [model_row_at(packings, just_after)]
     })
+  })
+}
+
+// Has the feed give 375 for each of these spots, after this long.
+fn stock_slowly(spots: [Text], delay_ms: Int) {
+  for spot in spots {
+    Peers.bodies[spot] = `{"frames":375}`
+    Peers.delays_ms[spot] = delay_ms
+  }
+}
+
+test "a feed that limits its callers can be used, if INGEST_CALLS is within its limit" {
+  calls = each(4, 1)
+  with_server(() => {
+    start(["INGEST_CALLS={calls}"])
+    spots = List.filled_by(6, i => "s{i + 1}")
+    stock_slowly(spots, delay_ms: 50)
+    Peers.call_limit = 4
+
+    expect put_fillers(spots, on: "/days/2027-03-03").status() == 201
+    _ = put_break("a", "06:00:00;00", 2700, spots)
+    _ = pack_day()
+    expect Peers.most_open == calls
+    expect rows() == [
+      "a,s1,placed,06:00:00;00,450,",
+      "a,s2,placed,06:00:15;00,449,",
+      "a,s3,placed,06:00:29;29,450,",
+      "a,s4,placed,06:00:44;29,449,",
+      "a,s5,placed,06:00:59;28,450,",
+      "a,s6,placed,06:01:15;00,449,",
+    ]
+  })
+}
+
+test "the server won't start unless INGEST_CALLS is a whole number from 1 to 16" {
+  calls = each("0", "17", "2.5", "many", "-1", "", " ")
+  settings: [Str] = [
+    "STAFF_TOKENS=ann:{staff_token}",
+    "INGEST_URL={peer_address("feed")}",
+    "INGEST_CALLS={calls}",
+  ]
+
+  scenarios.run(main, autostart: false, settings: settings, () => {
+    since = checkpoint()
+    expect run_command("").exit_code == 2
+    expect has_line(since.log_lines(), ["INGEST_CALLS"])
   })
 }
 
