@@ -1581,6 +1581,36 @@ test "a feed that limits its callers can be used, if INGEST_CALLS is within its 
   })
 }
 
+type Calls = Int where 1 <= it <= 16
+type QuickMs = Int where 50 <= it <= 1000
+type Delays = List<QuickMs> where it.size <= 20
+
+test "every route that asks the feed has as many calls open as it may, and never more" (
+  setting: Calls?,
+  delays_ms: Delays,
+) {
+  set_time_limit(120s)
+  with_server(() => {
+    if setting is some(calls) { start(["INGEST_CALLS={calls}"]) }
+    spots = own_spots("spot", 20)
+    for at, spot in spots { stock_slowly([spot], delays_ms.get(at) else 50) }
+    _ = put_break("a", "06:00:00;00", 9000, spots)
+    _ = put_break("b", "07:00:00;00", 9000, spots[..10])
+    _ = put_break("c", "08:00:00;00", 9000, spots[10..])
+
+    for route in 0..3 {
+      Peers.most_open = 0
+      match route {
+        0 => expect put_fillers(spots).status() == 201
+        1 => expect pack_break("a").text_at("status") == "packed"
+        else => expect pack_day().json_at("unpacked") == "[]"
+      }
+
+      expect Peers.most_open == (setting else 16)
+    }
+  })
+}
+
 test "the server won't start unless INGEST_CALLS is a whole number from 1 to 16" {
   calls = each("0", "17", "2.5", "many", "-1", "", " ")
   settings: [Str] = [
