@@ -50,8 +50,10 @@ None.
 - A length is a JSON whole number from 1 to 2,160,000 (a day), in a 200 of at most 64 KiB. Other
   fields are ignored. A 404 is `unknown_spot`, and any other status is `feed_down`. If a feed sends
   no content-length and breaks off, that can't be told from bad JSON, and is `malformed_length`.
-- A request asks the feed once about each spot, 16 at a time, and doesn't retry. A spot gets 5 s and
-  all of them 40 s. Those that are left are `timed_out`, and so is a 200 whose body comes too late.
+- A request asks the feed once about each spot, `INGEST_CALLS` at a time, and doesn't retry. A spot
+  gets 5 s and all of them 40 s. Those that are left are `timed_out`, and so is a 200 whose body
+  comes too late.
+- Any `INGEST_CALLS` but a whole number from 1 to 16 stops the server from starting, even an empty one.
 - Packing the day again carries on from the first break with a spot that didn't get its whole 5 s,
   and wraps around. Each request has time for at least one break, so every break gets its turn. A
   break that a request had no time for is `timed_out`, whatever was reported of it before.

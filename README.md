@@ -43,10 +43,14 @@ If the programme before it overruns by 30 seconds, move that break and all later
 | Setting | What it is |
 |-|-|
 | `INGEST_URL` | The feed, where `GET /spots/ID` answers `{"frames": 750}` at 25 fps. Required |
+| `INGEST_CALLS` | The most calls to the feed that one request has open at once, from 1 to 16. By default 16 |
 | `STAFF_TOKENS` | `name:token` pairs, separated by commas, for those who may do everything. Required |
 | `PLAYOUT_TOKENS` | The same, for clients that may only read |
 | `HOST`, `PORT`, `DATA` | Where it listens and keeps its data. By default 127.0.0.1, 8080 and data/ |
 | `HOSTS` | The names that other machines call it by |
+
+`INGEST_CALLS` applies to packing and to saving fillers. Requests that are made at the same time each
+have their own calls, so two of them may have twice as many open.
 
 ## Routes
 | Route | What it does |

@@ -8,12 +8,13 @@ import ./ids { SpotId }
 import ./packing { SourceFrames, Spot }
 
 const time_per_spot = 5s
-const calls_at_once = 16
+const max_calls_at_once = 16
 
-// This has to cover a full break at the feed's slowest, which is seven rounds of calls, or 35 s.
+// At the feed's slowest this covers seven rounds of calls, which is a full break at 16 a round.
 const time_for_all_spots = 40s
 
-pub type Feed { api: web.Client }
+// `calls_at_once` is for each request.
+pub type Feed { api: web.Client, calls_at_once: Int = max_calls_at_once }
 
 pub type Problem = feed_down | timed_out | unknown_spot | malformed_length
 
@@ -37,7 +38,14 @@ data LengthBody is Json { frames: SourceFrames }
 
 pub fn Feed.from_settings() -> Feed {
   url = settings.url("INGEST_URL") else fail settings.invalid("INGEST_URL", "is required")
-  Feed { api: web.Client { site: web.site(url), timeout: time_per_spot } }
+
+  // `settings` would take an empty value for unset, and 16 calls may swamp the feed.
+  if Env.get("INGEST_CALLS") is some(value) and value.is_blank() {
+    fail settings.invalid("INGEST_CALLS", "is empty")
+  }
+
+  calls_at_once = settings.int("INGEST_CALLS", 1, max_calls_at_once) else max_calls_at_once
+  Feed { api: web.Client { site: web.site(url), timeout: time_per_spot }, calls_at_once }
 }
 
 // Returns an answer for each spot, and asks just once about one that's listed twice. Spots are
@@ -54,7 +62,7 @@ pub fn Feed.measure(self, spots: [SpotId]) -> Survey {
   distinct = Set.of(spots).keys()
   late_from = Clock.monotonic() + time_for_all_spots - time_per_spot
   calls = tasks.limit_waits(time_for_all_spots, () => {
-    tasks.map(distinct, max_tasks: calls_at_once, spot => {
+    tasks.map(distinct, max_tasks: @calls_at_once, spot => {
       began = Clock.monotonic()
       (copy spot, @ask(spot), began)
     })

@@ -1,5 +1,6 @@
 // These tests call a fake feed over a simulated network, so that it can send any bytes at all.
 import fake_net { FakeNet, Network }
+import system { FakeEnv }
 import server/fakes
 
 with Network = fake_net.new_fake_network(fake_net.no_faults), Net, Dns = FakeNet {}
@@ -94,4 +95,18 @@ test "a call that runs out of time is timed out, however far it got" {
   ]
 
   for sent in late { expect interpret("soap", sent).problem() == :timed_out }
+}
+
+// A scene can't try this, as "NAME=" leaves its variable unset.
+test "an empty INGEST_CALLS isn't taken for unset" {
+  vars: Map<Text, Text> =
+    Map.of_pairs([("INGEST_URL", "http://127.0.0.1:9000"), ("INGEST_CALLS", "")])
+  with Env = FakeEnv { vars } {
+    _ = Feed.from_settings() catch e {
+      expect "{e}".contains("INGEST_CALLS")
+      return
+    }
+  }
+
+  panic("it was accepted")
 }
