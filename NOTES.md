@@ -55,8 +55,9 @@ None.
   comes too late.
 - Any `INGEST_CALLS` but a whole number from 1 to 16 stops the server from starting, even an empty one.
 - Packing the day again carries on from the first break with a spot that didn't get its whole 5 s,
-  and wraps around. Each request has time for at least one break, so every break gets its turn. A
-  break that a request had no time for is `timed_out`, whatever was reported of it before.
+  and wraps around. It passes over the break that the last request began with, which had all of the
+  time, so every break gets its turn. A break that a request had no time for is `timed_out`,
+  whatever was reported of it before.
 - A packing is stale, and isn't saved, if its break was edited, shifted or deleted meanwhile, even if
   it was put back as it had been. Packing one break then gets 409, unless the break is just as that
   packing would have left it. Packing a day shows that break as it now is.

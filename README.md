@@ -52,6 +52,11 @@ If the programme before it overruns by 30 seconds, move that break and all later
 `INGEST_CALLS` applies to packing and to saving fillers. Requests that are made at the same time each
 have their own calls, so two of them may have twice as many open.
 
+Whatever the setting, a spot gets 5 s and all of a request's spots get 40 s. That's always enough for
+7 × `INGEST_CALLS` spots, and for about 40 × `INGEST_CALLS` ÷ t if the feed takes t seconds over each.
+So a low setting may leave a longer break, or a longer list of fillers, `timed_out` at every try.
+Repeating a day's packing still gives every other break its turn.
+
 ## Routes
 | Route | What it does |
 |-|-|
@@ -174,9 +179,10 @@ isn't asked, and that packing the day carries on from the same break afterward.
 - The route that saves fillers only saves the ids that were sent, with that request's lengths.
 
 Only tested: the address that's called, the range of lengths that's accepted, which `problem` a
-failure gets, and the time limits. So is that any break can be packed if the feed answers in time,
-and that packing a day asks about just its unpacked breaks, and reaches them all if it's repeated.
-A script tries the limits on the built server, with a slow feed.
+failure gets, the time limits, and `INGEST_CALLS`. So is that a break of up to 7 × `INGEST_CALLS` spots
+can be packed if the feed answers in time, and that packing a day asks about just its unpacked
+breaks, and reaches them all if it's repeated. A script tries the time limits on the built server,
+with a slow feed.
 
 **Checked at run time:** a slot ends by midnight, no break lists a spot twice, a packed break's
 stored lengths are for its own spots, and a day has at most 20 fillers, each once. The proofs above

@@ -1613,6 +1613,69 @@ test "every route that asks the feed has as many calls open as it may, and never
   })
 }
 
+test "breaks that are too long for INGEST_CALLS don't hold up the others" {
+  with_server(() => {
+    start(["INGEST_CALLS=1"])
+    for hour in 10..12 {
+      spots = own_spots("x-{hour}", 11)
+      stock_slowly(spots, delay_ms: 0)
+      _ = put_break("at-{hour}", "{hour}:00:00;00", 9000, spots)
+    }
+
+    expect is_last_break_packed(requests: 3)
+    report = pack_day()
+    expect report.json_at("unpacked") == `["at-10","at-11"]`
+    expect report.text_at("breaks.0.failures.0.problem") == "timed_out"
+  })
+}
+
+// How many rounds of calls a break's spots take. At 4 s each, the 40 s run out in the tenth.
+table Length   | rounds: Int {
+  too_long     | 10
+  just_in_time | 9
+  half         | 5
+  short        | 1
+}
+
+// Other breaks may have its first spot too.
+data LongMix { common: SpotKind, own: SpotKind, length: Length }
+
+test "at any INGEST_CALLS, one request for each break packs all that there's time for" (
+  calls: Calls,
+  mix: [LongMix; 3],
+) {
+  set_time_limit(120s)
+  with_server(() => {
+    start(["INGEST_CALLS={calls}"])
+    var unpackable = List<Text>()
+    for at, each_break in mix {
+      hour = 10 + at
+      size = min(each_break.length.rounds * calls, 100)
+      spots = [each_break.common.name] + own_spots("{each_break.own.name}-{hour}", size - 1)
+      good = spots.filter(spot => spot.starts_with("good"))
+      stock_slowly(good, delay_ms: 0)
+      if good != spots or size > 9 * calls { unpackable.push("at-{hour}") }
+      _ = put_break("at-{hour}", "{hour}:00:00;00", 3600, spots)
+    }
+
+    expect is_last_break_packed(requests: mix.size + 1)
+    expect staff().get(day).json_at("unpacked") == json.encode(unpackable)
+  })
+}
+
+test "a break of up to seven spots for each call is packed if the feed answers in time" (
+  calls: Calls,
+) {
+  set_time_limit(120s)
+  with_server(() => {
+    start(["INGEST_CALLS={calls}"])
+    spots = own_spots("spot", min(7 * calls, 100))
+    stock_slowly(spots, delay_ms: 4990)
+    _ = put_break("news", "18:00:00;00", 3600, spots)
+    expect pack_break("news").text_at("status") == "packed"
+  })
+}
+
 test "the server won't start unless INGEST_CALLS is a whole number from 1 to 16" {
   calls = each("0", "17", "2.5", "many", "-1", " ")
   settings: [Str] = [

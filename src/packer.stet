@@ -7,7 +7,7 @@ import time { Date }
 import server/http { Request, Response, Staff }
 import server/verbs { Verbs }
 import ./breaks { Break }
-import ./ids { BreakId }
+import ./ids { BreakId, SpotId }
 import ./ingest { Feed }
 import ./packing
 import ./state { State, database }
@@ -40,19 +40,35 @@ fn pack_day(caller: Staff<Text>, request: Request, date: Date) -> Response {
     database.change(caller, (state, _) => (state.begin_packing(), state.waiting_on(date)))
   survey = settings.Given<Feed>.get().measure(waiting.flat_map(((_, row)) => row.spots))
   attempts = waiting.map(((id, row)) => (copy id, row.with_answers(survey.answers)))
-  first_late = waiting.first_where(((_, row)) => row.spots.any(spot => survey.late.has(spot)))
+  next = next_to_ask(waiting, survey.late).map(at => copy waiting[at])
   for (id, attempt) in attempts { log_problems(date, id, attempt) }
   database.write(request, caller, (state, _) => {
     // A stale attempt isn't saved, and the reply shows its break as it is now.
     state.save_attempts(date, attempts, began)
 
-    // The first late break may have been shifted meanwhile.
+    // The next break may have been shifted meanwhile.
     state.set_resume_point(
       date,
-      first_late.map(((id, row)) => state.breaks.get((date, id))?.slot.start else row.slot.start),
+      next.map(((id, row)) => state.breaks.get((date, id))?.slot.start else row.slot.start),
     )
     http.json_of(200, views.of_day(state, date))
   })
+}
+
+// Where in `waiting` the next request should begin, or none if every break has had its turn. The
+// first had all of this request's time, so it has had its turn even if that wasn't enough.
+fn next_to_ask(waiting: [(Text, Break)], late: Set<SpotId>) -> Int? {
+  // It always moves on, and never past a break that didn't have time.
+  claim if result is some(at) { 1 <= at < waiting.size }
+  claim every at in 1..(result else waiting.size) {
+    every spot in waiting[at].1.spots { not late.has(spot) }
+  }
+
+  for at in 1..waiting.size {
+    if waiting[at].1.spots.any(spot => late.has(spot)) { return at }
+  }
+
+  none
 }
 
 // A failure of the feed is a result to save and report, so it gets 200 too.
