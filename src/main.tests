@@ -1027,6 +1027,27 @@ test "each day has its own fillers, an empty list means slate alone, and no list
   })
 }
 
+test "a pending break with no spots has a row, whether or not its day has fillers" {
+  with_server(() => {
+    Peers.bodies["promo"] = `{"frames":125}`
+    _ = put_break("a", "01:00:00;00", 450, ["tea"])
+    _ = put_break("c", "01:20:00;00", 450, ["tea"])
+    _ = pack_day()
+    _ = put_break("e", "01:10:00;00", 1800, [])
+    (a, c) = ("a,tea,placed,01:00:00;00,450,", "c,tea,placed,01:20:00;00,450,")
+    expect rows() == [a, "e,,pending,,,", c]
+
+    expect put_fillers(["promo"]).status() == 201
+    expect rows() == [a, "e,,pending,,,", c]
+
+    _ = pack_day()
+    expect rows() == [a, "e,promo,filler,01:10:00;00,150,", "e,,slate,01:10:05;00,1650,", c]
+
+    _ = staff().delete("{day}/fillers")
+    expect rows() == [a, c]
+  })
+}
+
 // Has the feed give these lengths from now on, and returns their ids.
 fn stock_feed(clips: [Clip]) -> List<Text> {
   spots = spots_of(clips)
