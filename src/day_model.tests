@@ -55,6 +55,7 @@ pub fn model_rows(breaks: [(Text, Int, Plan)], list: [Spot]) -> List<Text> {
   for (id, start, plan) in breaks {
     spots = spots_of(plan.clips)
     if not plan.is_packed {
+      if spots.is_empty() { rows.push("{id},,pending,,,") }
       rows.append(spots.map(spot => "{id},{spot.id},pending,,,"))
       continue
     }

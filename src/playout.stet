@@ -181,6 +181,17 @@ pub proof fn lists_each_spot_once(id: Str, stored: Break, ranked: FillerList?, s
     == if stored.spots.any(other => other == spot) { 1 } else { 0 }
 }
 
+// A break that won't air is never missing from the list, whatever it holds.
+pub proof fn lists_each_unpacked_break(id: Str, stored: Break, ranked: FillerList?) {
+  require stored.outcome is not :packed(_)
+
+  spec rows = rows_of(views.of_row(id, stored, ranked))
+  spec status = if stored.outcome == :pending { "pending" } else { "failed" }
+  claim rows.size == max(stored.spots.size, 1)
+  claim every row in rows { is_idle(row, status) and row[0] == id }
+  claim if stored.spots.is_empty() { rows[0][1] == "" and rows[0][5] == "" }
+}
+
 // Its first rows air just as it was packed, and no other row has a timecode but fillers and slate.
 pub proof fn airs_as_packed(id: Str, stored: Break, ranked: FillerList?) {
   claim every at, row in rows_of(views.of_row(id, stored, ranked)) {
