@@ -26,6 +26,7 @@ None.
     the break is edited, shifted or deleted meanwhile. The feed settles a packing if it gives every
     length, or refuses a spot (`unknown_spot` or `malformed_length`).
 12. A shift never changes the order in which a day's breaks air.
+13. Every pending or failed break has a row in the playout list.
 
 ## Other rules
 - An id has 1 to 64 ASCII letters, digits, `-`, `_` or `.`, and begins with a letter or a digit.
@@ -68,6 +69,8 @@ None.
 - A day's packing is saved in one change. If a shutdown cuts it off first, it gets 504, and nothing
   is saved or blamed on the feed.
 - A date with no breaks is an empty day, and not a 404. Past days can be edited, and are kept.
+- A pending break with no spots has one row, with just its id and `pending`. Once it's packed, it has
+  rows only for its fillers and slate, so none on a day with no list.
 - The playout list is plain CSV for programs, so a spreadsheet may show the id 007 as 7.
 
 ### Fillers

@@ -68,7 +68,7 @@ Repeating a day's packing still gives every other break its turn.
 | `PUT /days/:date/fillers` | Saves the day's `fillers`, 0 to 20 ids in order of preference, with fresh lengths |
 | `GET`, `DELETE` on that path | Shows or deletes the list |
 | `GET /days/:date` | Shows the day's `breaks` in airing order, and the ids of those that are `unpacked` |
-| `GET /days/:date/playout.csv` | Sends a row for each requested spot, filler and slate. Only `placed`, `filler` and `slate` rows air |
+| `GET /days/:date/playout.csv` | Sends a row for each requested spot, filler and slate, and for a pending break with no spots. Only `placed`, `filler` and `slate` rows air |
 | `GET /healthz` | Says whether the server is ready. It needs no token |
 
 A break's `status` is `pending`, `packed` or `failed`. A packed one lists its spots as `placed` or
@@ -125,7 +125,7 @@ That the rank order is kept when a break's own spots are left out of it is only 
 - Its fillers and slate are as the filling gave them, and their rows come between the placed spots
   and those that don't fit. A day with no list has neither.
 - In a pending or failed break, no spot has a timecode, and there's no filler or slate. The playout
-  list still has one row for each spot.
+  list still has one row for each spot, or if there are none, one with just the break's id and status.
 - A break is shown alone just as it is in its day.
 - The JSON of a day, a break or a list of fillers reads back as what was written, and so does the
   playout list.

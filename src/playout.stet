@@ -1,5 +1,5 @@
-// The day as a CSV playout list. Every requested spot has a row, so that a break that couldn't be
-// packed shows up in the list, but only what airs has a start and a length.
+// The day as a CSV playout list. Every requested spot has a row, and so does every break that isn't
+// packed, so that it shows up in the list. Only what airs has a start and a length.
 import csv
 import time { Date }
 import server/http { Request, Response, SignedIn }
@@ -74,9 +74,16 @@ fn rows_of(view: BreakView) -> List<Row> {
       == if view.status == :packed {
         view.placed.count(placed => placed.spot == spot)
           + view.not_fitting.count(other => other == spot)
+      } else if view.spots.is_empty() {
+        if spot == "" { 1 } else { 0 }
       } else {
         view.spots.count(other => other == spot)
       }
+  }
+
+  claim if view.status != :packed {
+    result.size == max(view.spots.size, 1)
+      and if view.spots.is_empty() { result[0][1] == "" and result[0][5] == "" }
   }
 
   // A packed break has a row for each thing that airs.
@@ -123,6 +130,7 @@ fn rows_of(view: BreakView) -> List<Row> {
 
       placed + filled + left_out
     }
+    :pending | :failed if view.spots.is_empty() => [idle_row(view.id, "", view.status.name, "")]
     :pending | :failed => view.spots.map(spot => {
       failure = view.failures.first_where(failure => failure.spot == spot)
       idle_row(view.id, spot, view.status.name, failure?.problem.name else "")
@@ -174,11 +182,12 @@ spec fn is_idle(row: Row, status: Str) -> Bool {
 spec fn is_filling(row: Row) -> Bool { row.size == 6 and (row[2] == "filler" or row[2] == "slate") }
 
 // Apart from its fillers and slate, a stored break has exactly one row for each requested spot, and
-// no others.
+// no others. If it has no spots and isn't packed, it has one row that names none.
 pub proof fn lists_each_spot_once(id: Str, stored: Break, ranked: FillerList?, spot: Text) {
+  spec is_blank = stored.spots.is_empty() and stored.outcome is not :packed(_) and spot == ""
   claim rows_of(views.of_row(id, stored, ranked))
       .count(row => row[1] == spot and not is_filling(row))
-    == if stored.spots.any(other => other == spot) { 1 } else { 0 }
+    == if is_blank or stored.spots.any(other => other == spot) { 1 } else { 0 }
 }
 
 // A break that won't air is never missing from the list, whatever it holds.
