@@ -46,14 +46,17 @@ None.
 - A packed break keeps its lengths until staff pack it again, even if the feed withdraws a spot or
   changes its length. So one playout list can air a spot at two lengths.
 - One bad length fails the whole break, even if that spot might not have fitted, and even if the
-  break was packed before.
+  break was packed before. So packing a packed break during an outage fails it.
+- A refusal only concerns packings of the same break. Another break that's being packed with that
+  spot keeps the length that its own request was given.
 - The feed is asked with no credential.
 - A length is a JSON whole number from 1 to 2,160,000 (a day), in a 200 of at most 64 KiB. Other
   fields are ignored. A 404 is `unknown_spot`, and any other status is `feed_down`. If a feed sends
   no content-length and breaks off, that can't be told from bad JSON, and is `malformed_length`.
-- A request asks the feed once about each spot, `INGEST_CALLS` at a time, and doesn't retry. A spot
-  gets 5 s and all of them 40 s. Those that are left are `timed_out`, and so is a 200 whose body
-  comes too late.
+- The feed must send UTF-8. Anything else is `malformed_length`, even in a field that's ignored.
+- A request asks the feed once about each spot, `INGEST_CALLS` at a time. It doesn't retry, except
+  that a call that's dropped on a reused connection may be sent again. A spot gets 5 s and all of
+  them 40 s. Those that are left are `timed_out`, and so is a 200 whose body comes too late.
 - Any `INGEST_CALLS` but a whole number from 1 to 16 stops the server from starting, even an empty one.
 - Packing the day again carries on from the first break with a spot that didn't get its whole 5 s,
   and wraps around. It passes over the break that the last request began with, which had all of the
@@ -76,6 +79,8 @@ None.
 ### Fillers
 - A day's list has 0 to 20 ids, each once, in order of preference. Saving it asks the feed for every
   length afresh, and those lengths stand until it's saved again.
+- Repeating a save asks the feed again, even under the same `Idempotency-Key`. So the repeat may get
+  502, though the first one saved the list.
 - If a filler has no good length, the save gets 502 with the `failures`, and the old list stays.
 - A save that would have succeeded gets 409 if, while it waited for the feed, another request saved
   or deleted that day's list. That holds even if the list ended up as it had been. A request that
