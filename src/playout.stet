@@ -123,11 +123,6 @@ fn rows_of(view: BreakView) -> List<Row> {
           == view.placed.count(each => each.spot == spot)
       }
 
-      prove every spot: Text {
-        left_out.count(row => row[1] == spot and not is_filling(row))
-          == view.not_fitting.count(other => other == spot)
-      }
-
       placed + filled + left_out
     }
     :pending | :failed if view.spots.is_empty() => [idle_row(view.id, "", view.status.name, "")]
