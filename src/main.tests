@@ -1541,6 +1541,18 @@ test "an outage doesn't replace a packing that overlapped it" {
   })
 }
 
+test "a packing that's repeated by its key gets the first reply, and changes nothing" {
+  path = each("{day}/pack", "{day}/breaks/b/pack")
+  with_server(() => {
+    _ = put_break("b", "18:00:00;00", 1800, ["soap"])
+    client = staff().with_header("idempotency-key", "the-evening-break")
+    first = client.post(path, "")
+    Peers.statuses["soap"] = 404
+    expect client.post(path, "").body == first.body
+    expect rows() == ["b,soap,placed,18:00:00;00,899,"]
+  })
+}
+
 // Sets what the feed says about soap to the next packing, which has this turn.
 fn answer_packing(packing: Packing, turn: Int) {
   Peers.statuses.clear()
