@@ -57,14 +57,15 @@ None.
 - A request asks the feed once about each spot, `INGEST_CALLS` at a time. It doesn't retry, except
   that a call that's dropped on a reused connection may be sent again. A spot gets 5 s and all of
   them 40 s. Those that are left are `timed_out`, and so is a 200 whose body comes too late.
-- Any `INGEST_CALLS` but a whole number from 1 to 16 stops the server from starting, even an empty one.
+- Any `INGEST_CALLS` but a whole number from 1 to 16 stops the server from starting, even an empty
+  one.
 - Packing the day again carries on from the first break with a spot that didn't get its whole 5 s,
   and wraps around. It passes over the break that the last request began with, which had all of the
   time, so every break gets its turn. A break that a request had no time for is `timed_out`,
   whatever was reported of it before.
-- A packing is stale, and isn't saved, if its break was edited, shifted or deleted meanwhile, even if
-  it was put back as it had been. Packing one break then gets 409, unless the break is just as that
-  packing would have left it. Packing a day shows that break as it now is.
+- A packing is stale, and isn't saved, if its break was edited, shifted or deleted meanwhile, even
+  if it was put back as it had been. Packing one break then gets 409, unless the break is just as
+  that packing would have left it. Packing a day shows that break as it now is.
 - A settled packing is also stale once a settled one that began later has been saved, even if an
   outage has failed the break since. Until then it's saved as it ends, and may air.
 - A packing that only met `feed_down` or `timed_out` is stale if a settled one was saved meanwhile.
@@ -72,8 +73,8 @@ None.
 - A day's packing is saved in one change. If a shutdown cuts it off first, it gets 504, and nothing
   is saved or blamed on the feed.
 - A date with no breaks is an empty day, and not a 404. Past days can be edited, and are kept.
-- A pending break with no spots has one row, with just its id and `pending`. Once it's packed, it has
-  rows only for its fillers and slate, so none on a day with no list.
+- A pending break with no spots has one row, with just its id and `pending`. Once it's packed, it
+  has rows only for its fillers and slate, so none on a day with no list.
 - The playout list is plain CSV for programs, so a spreadsheet may show the id 007 as 7.
 
 ### Fillers

@@ -49,13 +49,13 @@ If the programme before it overruns by 30 seconds, move that break and all later
 | `HOST`, `PORT`, `DATA` | Where it listens and keeps its data. By default 127.0.0.1, 8080 and data/ |
 | `HOSTS` | The names that other machines call it by |
 
-`INGEST_CALLS` applies to packing and to saving fillers. Requests that are made at the same time each
-have their own calls, so two of them may have twice as many open.
+`INGEST_CALLS` applies to packing and to saving fillers. Requests that are made at the same time
+each have their own calls, so two of them may have twice as many open.
 
-Whatever the setting, a spot gets 5 s and all of a request's spots get 40 s. That's always enough for
-7 × `INGEST_CALLS` spots, and for about 40 × `INGEST_CALLS` ÷ t if the feed takes t seconds over each.
-So a low setting may leave a longer break, or a longer list of fillers, `timed_out` at every try.
-Repeating a day's packing still gives every other break its turn.
+Whatever the setting, a spot gets 5 s and all of a request's spots get 40 s. That's always enough
+for 7 × `INGEST_CALLS` spots, and for about 40 × `INGEST_CALLS` ÷ t if the feed takes t seconds over
+each. So a low setting may leave a longer break, or a longer list of fillers, `timed_out` at every
+try. Repeating a day's packing still gives every other break its turn.
 
 ## Routes
 | Route | What it does |
@@ -74,17 +74,17 @@ Repeating a day's packing still gives every other break its turn.
 A break's `status` is `pending`, `packed` or `failed`. A packed one lists its spots as `placed` or
 `not_fitting`. A failed one has no timecodes, and its `failures` give each bad spot's `problem`:
 `feed_down`, `timed_out`, `unknown_spot` or `malformed_length`. Packing answers 200 either way, so
-check `status` or `unpacked`. Failures and spots that don't fit are also logged. If two packings of a
-break overlap, the one that began later stands, unless it only met an outage or a timeout.
+check `status` or `unpacked`. Failures and spots that don't fit are also logged. If two packings of
+a break overlap, the one that began later stands, unless it only met an outage or a timeout.
 
 On a day with a list, a packed break also has `fillers`, in the form of `placed`, and a `slate` with
 a `start` and `frames` if any are left. Otherwise those are empty and null. Saving a list gets 502
 with `failures` if a filler has no good length, and 409 if the list changed while the feed was asked.
 
 A shift keeps each break's status and packing. It gets 400 if a break would leave the day, and 409
-if one would overlap or pass a break that stays. Sending it twice moves the breaks twice, so to retry
-safely, send both with the same `Idempotency-Key` header. The repeat then gets the first reply, or
-409 `already_done` if that was too large to keep.
+if one would overlap or pass a break that stays. Sending it twice moves the breaks twice, so to
+retry safely, send both with the same `Idempotency-Key` header. The repeat then gets the first
+reply, or 409 `already_done` if that was too large to keep.
 
 ## What's proved, and what isn't
 The proofs take the word of Stet's libraries, such as the store, and suppose that memory and time
@@ -125,7 +125,8 @@ That the rank order is kept when a break's own spots are left out of it is only 
 - Its fillers and slate are as the filling gave them, and their rows come between the placed spots
   and those that don't fit. A day with no list has neither.
 - In a pending or failed break, no spot has a timecode, and there's no filler or slate. The playout
-  list still has one row for each spot, or if there are none, one with just the break's id and status.
+  list still has one row for each spot, or if there are none, one with just the break's id and
+  status.
 - A break is shown alone just as it is in its day.
 - The JSON of a day, a break or a list of fillers reads back as what was written, and so does the
   playout list.
@@ -149,8 +150,9 @@ the replies to saving and packing, and those about a list of fillers.
 **Changes while the feed is being asked.** Proved:
 - A packing isn't saved if its break was edited, shifted or deleted meanwhile, even if it was then
   put back as it had been. If nothing happened to the break, the packing is saved.
-- Of overlapping packings that the feed settles, the one that began last stands. Once it's saved, no
-  earlier one can be, and saving an earlier one doesn't stop it.
+- The feed settles a packing by giving every length or refusing a spot. If the break is left alone,
+  the last settled packing to begin stands. Once it's saved, no earlier one can be, and saving an
+  earlier one doesn't stop it.
 - A packing that the feed doesn't settle isn't saved if a settled one was saved meanwhile, and
   doesn't stop any other.
 - A packing counts as begun before it asks the feed.
@@ -179,8 +181,8 @@ isn't asked, and that packing the day carries on from the same break afterward.
 - The route that saves fillers only saves the ids that were sent, with that request's lengths.
 
 Only tested: the address that's called, the range of lengths that's accepted, which `problem` a
-failure gets, the time limits, and `INGEST_CALLS`. So is that a break of up to 7 × `INGEST_CALLS` spots
-can be packed if the feed answers in time, and that packing a day asks about just its unpacked
+failure gets, the time limits, and `INGEST_CALLS`. So is that a break of up to 7 × `INGEST_CALLS`
+spots can be packed if the feed answers in time, and that packing a day asks about just its unpacked
 breaks, and reaches them all if it's repeated. A script tries the time limits on the built server,
 with a slow feed.
 
