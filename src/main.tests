@@ -4,79 +4,19 @@ import tasks
 import server/access_test { Customer }
 import server/request_search
 import server/scenarios {
-  FakeResponse, PeerRequest, Peers, Reply, TestClient, anonymous, as_user, checkpoint, kill,
-  peer_address, run_command, set_peer, start, wait,
+  Peers, Reply, anonymous, checkpoint, kill, peer_address, run_command, set_peer, start, wait,
 }
-import ./day_model { Clip, Plan, model_rows, model_shift, spots_of }
-import ./overlap_model { Packing, Scope, model_row_at }
+import ./scenes/day_model { Clip, Plan, model_rows, model_shift, spots_of }
+import ./scenes/overlap_model { Packing, Scope, model_row_at }
+import ./scenes/fake_feed { FakeFeed }
+import ./scenes/harness {
+  day, filler_ids, has_line, interrupted, pack_break, pack_day, playout_client, put_break,
+  put_fillers, put_two_breaks, rows, saved_fillers, shift, staff, staff_token, starts, status_of,
+  with_server,
+}
 import ./timecode { Timecode }
 
-// The ingest feed on a good day: what it sends for each spot that it knows. It doesn't answer in
-// time about a spot whose id begins with "hung".
-shared type FakeFeed {
-  bodies: Map<Text, Text> = Map.of_pairs([
-    ("soap", `{"frames":750}`),
-    ("cars", `{"frames":1500}`),
-    ("tea", `{"frames":375}`),
-    ("p20", `{"frames":500}`),
-    ("p15", `{"frames":375}`),
-    ("q15", `{"frames":375}`),
-    ("p10", `{"frames":250}`),
-    ("garbled", `{"frames":"thirty seconds"}`),
-  ]),
-  // Other statuses and delays, for the spots that have them. A call gets those of when it came.
-  statuses: Map<Text, Int> = Map(),
-  delays_ms: Map<Text, Int> = Map(),
-  // It answers 429 to a call that comes while this many are open.
-  call_limit: Int? = none,
-  open_until: List<Moment> = [],
-  most_open: Int = 0,
-}
-
-FakeFeed is Peers {
-  fn respond(edit self, request: PeerRequest) -> FakeResponse {
-    ["GET", "spots", spot] = request.route else panic("the feed has no such route")
-    if spot.starts_with("hung") { return FakeResponse { delay_ms: 60_000 } }
-    delay_ms = @delays_ms.get(spot) else 0
-    @open_until.retain(end => end > request.at)
-    @most_open = max(@most_open, @open_until.size + 1)
-    if @open_until.size == @call_limit { return FakeResponse { status: 429 } }
-
-    // The scene counts a delay in whole milliseconds, so the reply may leave up to one sooner.
-    @open_until.push(request.at + Duration.from_ms(delay_ms) - 1ms)
-
-    if @statuses.get(spot) is some(status) { return FakeResponse { status, delay_ms } }
-    body = @bodies.get(spot) else return FakeResponse { status: 404, delay_ms }
-    FakeResponse { body, delay_ms }
-  }
-}
-
 with scenarios, Peers = FakeFeed {}
-
-const day = "/days/2027-03-02"
-const staff_token = "a-token-for-traffic-staff"
-const playout_token = "a-token-for-a-playout-client"
-
-fn with_server(scene: fn()) {
-  scenarios.run(
-    main,
-    settings: [
-      "STAFF_TOKENS=ann:{staff_token}",
-      "PLAYOUT_TOKENS=desk:{playout_token}",
-      "INGEST_URL={peer_address("feed")}",
-    ],
-    scene,
-  )
-}
-
-fn staff() -> TestClient {
-  as_user("ann").with_header("authorization", "Bearer {staff_token}")
-}
-
-fn put_break(id: Str, starts: Str, frames: Int, spots: [Text], on: Str = day) -> Reply {
-  body = json.object().put("start", starts).put("slot_frames", frames).put("spots", spots)
-  staff().put("{on}/breaks/{id}", body.finish())
-}
 
 test "a break survives a crash" {
   with_server(() => {
@@ -156,10 +96,6 @@ test "deleting a break frees its slot" {
     expect put_break("sport", "18:00:00;00", 1800, []).status() == 201
   })
 }
-
-fn pack_break(id: Str) -> Reply { staff().post("{day}/breaks/{id}/pack", "") }
-
-fn status_of(id: Str) -> Text { staff().get("{day}/breaks/{id}").text_at("status") }
 
 test "a packed break has a timecode for each spot that fits, and lists the others" {
   with_server(() => {
@@ -270,16 +206,6 @@ test "an edit unpacks a break, but sending it unchanged doesn't" {
   })
 }
 
-// Returns the reply to `slow`, during which the feed takes two seconds and `meanwhile` runs.
-fn interrupted(slow: concurrent fn() -> Reply, meanwhile: concurrent fn()) -> Reply {
-  set_peer("feed", :slow(2s))
-  tasks.all(slow, () => {
-    wait(1s)
-    set_peer("feed", :ok)
-    meanwhile()
-  }).0
-}
-
 test "packing doesn't undo an edit or a deletion that's made meanwhile" {
   with_server(() => {
     _ = put_break("news", "18:00:00;00", 3600, ["soap"])
@@ -368,13 +294,6 @@ test "an attempt stands if meanwhile its break was saved unchanged, failed or pa
 
     expect slow.status() == 200 and status_of("news") == "packed"
   })
-}
-
-fn pack_day() -> Reply { staff().post("{day}/pack", "") }
-
-fn put_two_breaks() {
-  expect put_break("news", "18:00:00;00", 3600, ["soap", "cars"]).status() == 201
-  expect put_break("sport", "19:00:00;00", 3600, ["tea", "soap"]).status() == 201
 }
 
 test "a bad length fails just the breaks that have that spot" {
@@ -578,10 +497,6 @@ test "whatever fails, a day is saved whole or not at all, and packing again fini
   })
 }
 
-fn has_line(lines: [Text], parts: [Str]) -> Bool {
-  lines.any(line => parts.all(part => line.contains(part)))
-}
-
 test "feed failures and spots that don't fit are logged with their break and spot" {
   with_server(() => {
     _ = put_break("news", "18:00:00;00", 900, ["soap", "cars"])
@@ -598,10 +513,6 @@ test "feed failures and spots that don't fit are logged with their break and spo
     expect has_line(lines, ["feed_down", "status 503", `break="news"`, `spot="soap"`])
     expect not has_line(lines, [`break="film"`, `spot="soap"`])
   })
-}
-
-fn playout_client() -> TestClient {
-  as_user("desk").with_header("authorization", "Bearer {playout_token}")
 }
 
 test "the playout list has every requested spot once, and timecodes only for those that air" {
@@ -687,12 +598,6 @@ test "a playout client can't change anything, and a stranger can't download the 
     expect stranger.get("{day}/playout.csv").status() == 401
   })
 }
-
-fn put_fillers(ids: [Text], on: Str = day) -> Reply {
-  staff().put("{on}/fillers", json.object().put("fillers", ids).finish())
-}
-
-fn saved_fillers() -> Reply { playout_client().get("{day}/fillers") }
 
 test "a day's fillers are saved with their lengths, shown, replaced and deleted" {
   with_server(() => {
@@ -835,10 +740,6 @@ test "when staff save fillers at once, one list is saved and the others get 409"
   })
 }
 
-fn filler_ids(shown: Reply, at: Str = "") -> List<Text> {
-  List.filled_by(shown.int_at("{at}fillers.size"), i => shown.text_at("{at}fillers.{i}.spot"))
-}
-
 test "a packed break follows the saved list at once, without asking the feed" {
   with_server(() => {
     _ = put_break("a", "18:00:30;01", 1800, ["soap", "cars"])
@@ -918,11 +819,6 @@ test "a break is filled from the list that was saved while it was being packed" 
     slow = interrupted(() => pack_break("a"), () => { _ = put_fillers(["p10"]) })
     expect slow.status() == 200 and filler_ids(slow) == ["p10"]
   })
-}
-
-// The playout list, without its headings.
-fn rows(on: Str = day) -> List<Text> {
-  playout_client().get("{on}/playout.csv").body.lines()[1..].map(line => copy line)
 }
 
 test "the playout list follows a day's fillers as its list and its breaks change" {
@@ -1105,18 +1001,6 @@ test "a list that's downloaded while fillers are saved has the old ones or the n
 
     with_new = rows()
     expect with_new != with_old and during.all(list => list == with_old or list == with_new)
-  })
-}
-
-fn shift(from: Str, frames: Int, on: Str = day) -> Reply {
-  staff().post("{on}/shift", json.object().put("from", from).put("frames", frames).finish())
-}
-
-// Each break's id and start, in airing order.
-fn starts(on: Str = day) -> List<Text> {
-  shown = staff().get(on)
-  List.filled_by(shown.int_at("breaks.size"), at => {
-    "{shown.text_at("breaks.{at}.id")} {shown.text_at("breaks.{at}.start")}"
   })
 }
 

@@ -6,7 +6,7 @@ import net
 import system { FakeDisk, FakeEnv, FakeLog }
 import tasks
 import server/fakes { FakeSignal }
-import ./main
+import ../main
 
 const day = "/days/2027-03-02"
 const server_port = 8080
