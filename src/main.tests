@@ -4,16 +4,16 @@ import tasks
 import server/access_test { Customer }
 import server/request_search
 import server/scenarios {
-  Peers, Reply, anonymous, checkpoint, kill, peer_address, run_command, set_peer, start, wait,
+  Peers, Reply, anonymous, checkpoint, kill, run_command, set_peer, start, wait,
 }
 import ./scenes/day_model { Clip, Plan, model_rows, model_shift, spots_of }
-import ./scenes/overlap_model { Packing, Scope, model_row_at }
-import ./scenes/fake_feed { FakeFeed }
+import ./scenes/fake_feed { FakeFeed, spot_ids, stock }
 import ./scenes/harness {
-  day, filler_ids, has_line, interrupted, pack_break, pack_day, playout_client, put_break,
+  day, download, filler_ids, has_line, interrupted, pack_break, pack_day, playout_client, put_break,
   put_fillers, put_two_breaks, rows, saved_fillers, shift, staff, staff_token, starts, status_of,
-  with_server,
+  usual_settings, with_server,
 }
+import ./scenes/overlap_model { Packing, Scope, model_row_at, source_frames }
 import ./timecode { Timecode }
 
 with scenarios, Peers = FakeFeed {}
@@ -39,10 +39,8 @@ test "a list of spots is refused if it has a repeat, a bad id or over 100 spots"
   with_server(() => {
     expect put_break("news", "18:00:00;00", 1800, ["soap", "cars", "soap"]).status() == 400
     expect put_break("news", "18:00:00;00", 1800, ["../admin"]).status() == 400
-    expect put_break("news", "18:00:00;00", 1800, List.filled_by(101, i => "spot-{i}")).status()
-      == 400
-    expect put_break("news", "18:00:00;00", 1800, List.filled_by(100, i => "spot-{i}")).status()
-      == 201
+    expect put_break("news", "18:00:00;00", 1800, spot_ids("spot", 101)).status() == 400
+    expect put_break("news", "18:00:00;00", 1800, spot_ids("spot", 100)).status() == 201
   })
 }
 
@@ -128,9 +126,7 @@ test "the feed is asked about each id just as it was written" {
       "x".repeat(63),
       "x".repeat(64),
     ]
-    for at, spot in spots {
-      Peers.bodies[spot] = json.object().put("frames", 100 + at).finish()
-    }
+    for at, spot in spots { stock([spot], frames: 100 + at) }
 
     _ = put_break("news", "18:00:00;00", 3600, spots)
     packed = pack_break("news")
@@ -163,15 +159,15 @@ test "packing again uses what the feed says now, and never an earlier length" {
     expect status_of("news") == "failed"
 
     set_peer("feed", :ok)
-    Peers.bodies["soap"] = `{"frames":500}`
+    stock(["soap"], frames: 500)
     expect pack_break("news").int_at("placed.0.frames") == 599
   })
 }
 
 test "a full break is packed from a feed that takes 4.5 s over each spot" {
   with_server(() => {
-    spots = List.filled_by(100, i => "spot-{i}")
-    for spot in spots { Peers.bodies[spot] = `{"frames":25}` }
+    spots = spot_ids("spot", 100)
+    stock(spots)
     _ = put_break("news", "18:00:00;00", 3600, spots)
     set_peer("feed", :slow(4500ms))
     expect pack_break("news").text_at("status") == "packed"
@@ -187,8 +183,8 @@ test "any break is packed if the feed answers about each spot in time" (
 ) {
   with_server(() => {
     set_peer("feed", :slow(Duration.from_ms(each(Int(delay_ms), 4990))))
-    spots = List.filled_by(size, i => "spot-{i}")
-    for spot in spots { Peers.bodies[spot] = `{"frames":25}` }
+    spots = spot_ids("spot", size)
+    stock(spots)
     _ = put_break("news", "18:00:00;00", 3600, spots)
     expect pack_break("news").int_at("placed.size") == size
   })
@@ -326,8 +322,8 @@ test "packing a day keeps its packed breaks through an outage, and catches up af
 test "a day that a slow feed can't finish in time is reported, and done by the next request" {
   with_server(() => {
     for hour in 10..12 {
-      spots = List.filled_by(100, i => "spot-{hour}-{i}")
-      for spot in spots { Peers.bodies[spot] = `{"frames":25}` }
+      spots = spot_ids("spot-{hour}", 100)
+      stock(spots)
       _ = put_break("at-{hour}", "{hour}:00:00;00", 3600, spots)
     }
 
@@ -343,7 +339,7 @@ test "breaks that the feed keeps refusing don't use up the time of those after t
   with_server(() => {
     // A request has time to ask about just one of these breaks.
     for hour in 10..14 {
-      _ = put_break("at-{hour}", "{hour}:00:00;00", 3600, List.filled_by(100, i => "x-{hour}-{i}"))
+      _ = put_break("at-{hour}", "{hour}:00:00;00", 3600, spot_ids("x-{hour}", 100))
     }
 
     _ = put_break("news", "18:00:00;00", 3600, ["soap"])
@@ -356,9 +352,6 @@ test "breaks that the feed keeps refusing don't use up the time of those after t
   })
 }
 
-// Ids that no other break has. The feed doesn't know them.
-fn own_spots(prefix: Str, count: Int) -> List<Text> { List.filled_by(count, i => "{prefix}-{i}") }
-
 // Adds a break that the feed has a length for after the others, and packs the day `requests` times.
 fn is_last_break_packed(requests: Int) -> Bool {
   _ = put_break("news", "18:00:00;00", 3600, ["soap"])
@@ -370,7 +363,7 @@ fn is_last_break_packed(requests: Int) -> Bool {
 test "spots that the feed never answers about don't use up the time of later breaks" {
   with_server(() => {
     for hour in 10..12 {
-      _ = put_break("at-{hour}", "{hour}:00:00;00", 3600, own_spots("hung-{hour}", 100))
+      _ = put_break("at-{hour}", "{hour}:00:00;00", 3600, spot_ids("hung-{hour}", 100))
     }
 
     expect is_last_break_packed(requests: 3)
@@ -380,7 +373,7 @@ test "spots that the feed never answers about don't use up the time of later bre
 test "one hung spot that every early break has doesn't hold up a later break" {
   with_server(() => {
     for hour in 10..12 {
-      _ = put_break("at-{hour}", "{hour}:00:00;00", 3600, ["hung"] + own_spots("x-{hour}", 99))
+      _ = put_break("at-{hour}", "{hour}:00:00;00", 3600, ["hung"] + spot_ids("x-{hour}", 99))
     }
 
     expect is_last_break_packed(requests: 3)
@@ -391,7 +384,7 @@ test "an early break that shares its spot with the others doesn't send packing b
   with_server(() => {
     _ = put_break("dawn", "05:00:00;00", 3600, ["lost"])
     for hour in 10..14 {
-      _ = put_break("at-{hour}", "{hour}:00:00;00", 3600, ["lost"] + own_spots("x-{hour}", 99))
+      _ = put_break("at-{hour}", "{hour}:00:00;00", 3600, ["lost"] + spot_ids("x-{hour}", 99))
     }
 
     expect is_last_break_packed(requests: 6)
@@ -405,7 +398,7 @@ data BreakMix { common: SpotKind, own: SpotKind, is_full: Bool }
 type DayMix = List<BreakMix> where it.size <= 5
 
 fn BreakMix.spots(self, hour: Int) -> List<Text> {
-  [@common.name] + own_spots("{@own.name}-{hour}", if @is_full { 99 } else { 0 })
+  [@common.name] + spot_ids("{@own.name}-{hour}", if @is_full { 99 } else { 0 })
 }
 
 test "whatever the other breaks hold, one request for each break packs all that can be" (
@@ -418,7 +411,7 @@ test "whatever the other breaks hold, one request for each break packs all that 
       hour = 10 + at
       spots = each_break.spots(hour)
       good = spots.filter(spot => spot.starts_with("good"))
-      for spot in good { Peers.bodies[spot] = `{"frames":25}` }
+      stock(good)
       if good != spots { unpackable.push("at-{hour}") }
       _ = put_break("at-{hour}", "{hour}:00:00;00", 3600, spots)
     }
@@ -460,7 +453,7 @@ test "a break whose spot the feed has since refused isn't packed with an earlier
     )
 
     expect report.json_at("unpacked") == `["news","film"]`
-    expect not staff().get("{day}/playout.csv").contains("placed")
+    expect not rows().any(row => row.contains("placed"))
   })
 }
 
@@ -522,9 +515,10 @@ test "the playout list has every requested spot once, and timecodes only for tho
     _ = pack_day()
     _ = put_break("dawn", "05:00:00;00", 3600, ["tea"])
 
-    list = playout_client().get("{day}/playout.csv")
+    list = download()
     expect list.header("content-type") == "text/csv; charset=utf-8"
     expect list.header("content-disposition").contains("playout-2027-03-02.csv")
+    expect staff().get("{day}/playout.csv").body == list.body
     expect list.body.lines() == [
       "break,spot,status,start,frames,problem",
       "dawn,tea,pending,,,",
@@ -541,8 +535,7 @@ test "breaks with the same id on two days are kept apart" {
   with_server(() => {
     next_day = "/days/2027-03-03"
     _ = put_break("news", "18:00:00;00", 3600, ["soap"])
-    plan = `{"start":"18:00:00;00","slot_frames":3600,"spots":["tea"]}`
-    expect staff().put("{next_day}/breaks/news", plan).status() == 201
+    expect put_break("news", "18:00:00;00", 3600, ["tea"], on: next_day).status() == 201
 
     _ = pack_day()
     expect staff().get("{next_day}/breaks/news").text_at("status") == "pending"
@@ -550,39 +543,36 @@ test "breaks with the same id on two days are kept apart" {
     expect staff().get("{day}/breaks/news").text_at("placed.0.spot") == "soap"
 
     expect staff().delete("{day}/breaks/news").status() == 204
-    expect staff().get("{day}/playout.csv").body.lines().size == 1
-    expect staff().get("{next_day}/playout.csv").body.lines()[1..]
-      == ["news,tea,placed,18:00:00;00,450,"]
+    expect rows().is_empty() and rows(on: next_day) == ["news,tea,placed,18:00:00;00,450,"]
   })
 }
 
 test "a list that's downloaded while its day is packed has all of the packing or none" {
   with_server(() => {
     put_two_breaks()
-    download = "{day}/playout.csv"
-    unpacked = playout_client().get(download).body
+    unpacked = rows()
     (_, during) = simulate(only: [], () => {
-      tasks.all(() => pack_day(), () => List.filled_by(4, _ => playout_client().get(download).body))
+      tasks.all(() => pack_day(), () => List.filled_by(4, _ => rows()))
     })
 
-    packed = playout_client().get(download).body
-    expect packed.count(",placed,") == 4 and unpacked.count(",pending,") == 4
+    packed = rows()
+    expect packed.count(row => row.contains(",placed,")) == 4
+    expect unpacked.count(row => row.contains(",pending,")) == 4
     expect during.all(list => list == unpacked or list == packed)
   })
 }
 
-test "the server won't start if a playout client has a staff token" {
-  settings: [Str] = [
-    "STAFF_TOKENS=ann:{staff_token}",
-    "PLAYOUT_TOKENS=desk:{staff_token}",
-    "INGEST_URL={peer_address("feed")}",
-  ]
-
-  scenarios.run(main, autostart: false, settings: settings, () => {
+// Expects the server not to start with this setting, and to log a line that has each of `reason`.
+fn expect_no_start(setting: Text, reason: [Str]) {
+  scenarios.run(main, autostart: false, settings: usual_settings() + [setting], () => {
     since = checkpoint()
     expect run_command("").exit_code == 2
-    expect has_line(since.log_lines(), ["PLAYOUT_TOKENS", "in STAFF_TOKENS too"])
+    expect has_line(since.log_lines(), reason)
   })
+}
+
+test "the server won't start if a playout client has a staff token" {
+  expect_no_start("PLAYOUT_TOKENS=desk:{staff_token}", ["PLAYOUT_TOKENS", "in STAFF_TOKENS too"])
 }
 
 test "a playout client can't change anything, and a stranger can't download the list" {
@@ -613,7 +603,7 @@ test "a day's fillers are saved with their lengths, shown, replaced and deleted"
     expect saved_fillers().body == saved.body
     expect staff().get("/days/2027-03-03/fillers").status() == 404
 
-    Peers.bodies["p15"] = `{"frames":376}`
+    stock(["p15"], frames: 376)
     expect put_fillers(["p15"]).status() == 200
     expect saved_fillers().body == `{"fillers":[{"spot":"p15","source_frames":376}]}`
     expect put_fillers([]).status() == 200 and saved_fillers().body == `{"fillers":[]}`
@@ -626,8 +616,8 @@ test "a day's fillers are saved with their lengths, shown, replaced and deleted"
 
 test "anything but 0 to 20 different ids is refused, without asking the feed" {
   with_server(() => {
-    ids = own_spots("promo", 21)
-    for id in ids { Peers.bodies[id] = `{"frames":25}` }
+    ids = spot_ids("promo", 21)
+    stock(ids)
 
     since = checkpoint()
     expect put_fillers(ids).status() == 400
@@ -766,7 +756,7 @@ test "a packed break follows the saved list at once, without asking the feed" {
 test "a filler keeps its saved length until the list is saved again" {
   with_server(() => {
     _ = put_fillers(["p20"])
-    Peers.bodies["p20"] = `{"frames":250}`
+    stock(["p20"], frames: 250)
     _ = put_break("a", "18:00:00;00", 1800, [])
     _ = put_break("b", "19:00:00;00", 1800, ["p20"])
     packed = pack_day()
@@ -881,7 +871,7 @@ test "the playout list follows a day's fillers as its list and its breaks change
     expect refused.text_at("failures.0.spot") == "nope"
     expect refused.text_at("failures.0.problem") == "unknown_spot"
     expect put_fillers(["p10", "p10"]).status() == 400
-    expect put_fillers(own_spots("promo", 21)).status() == 400
+    expect put_fillers(spot_ids("promo", 21)).status() == 400
     expect playout_client().put("{day}/fillers", `{"fillers":["p10"]}`).status() == 403
     expect rows() == rotated and saved_fillers().body == list
   })
@@ -925,7 +915,7 @@ test "each day has its own fillers, an empty list means slate alone, and no list
 
 test "a pending break with no spots has a row, whether or not its day has fillers" {
   with_server(() => {
-    Peers.bodies["promo"] = `{"frames":125}`
+    stock(["promo"], frames: 125)
     _ = put_break("a", "01:00:00;00", 450, ["tea"])
     _ = put_break("c", "01:20:00;00", 450, ["tea"])
     _ = pack_day()
@@ -944,13 +934,15 @@ test "a pending break with no spots has a row, whether or not its day has filler
   })
 }
 
-// Has the feed give these lengths from now on, and returns their ids.
-fn stock_feed(clips: [Clip]) -> List<Text> {
-  spots = spots_of(clips)
-  for spot in spots {
-    Peers.bodies[spot.id] = json.object().put("frames", spot.source_frames).finish()
-  }
+// Adds a break as the plan says, and packs it if the plan does.
+fn put_plan(id: Str, begins: Int, plan: Plan) {
+  _ = put_break(id, "{Timecode.at(begins)}", plan.frames, stocked_ids(plan.clips))
+  if plan.is_packed { _ = pack_break(id) }
+}
 
+fn stocked_ids(clips: [Clip]) -> List<Text> {
+  spots = spots_of(clips)
+  for spot in spots { stock([spot.id], spot.source_frames) }
   spots.map(spot => "{spot.id}")
 }
 
@@ -960,12 +952,11 @@ test "any day's playout list agrees with a model that tries every set of fillers
 ) {
   set_time_limit(120s)
   with_server(() => {
-    expect put_fillers(stock_feed(fillers)).status() == 201
+    expect put_fillers(stocked_ids(fillers)).status() == 201
     var breaks = List<(Text, Int, Plan)>()
     for at, plan in plans {
       id = "{9 - at}"  // These sort the other way from the breaks' starts.
-      _ = put_break(id, "00:00:0{at};00", plan.frames, stock_feed(plan.clips))
-      if plan.is_packed { _ = pack_break(id) }
+      put_plan(id, 30 * at, plan)
       breaks.push((id, 30 * at, plan))
     }
 
@@ -1173,7 +1164,7 @@ test "a packed break that's shifted while it's packed again keeps the lengths th
   with_server(() => {
     _ = put_break("news", "18:00:00;00", 3600, ["soap"])
     _ = pack_break("news")
-    if not is_same_length { Peers.bodies["soap"] = `{"frames":500}` }
+    if not is_same_length { stock(["soap"], frames: 500) }
     slow = interrupted(
       () => pack_break("news"),
       () => {
@@ -1265,7 +1256,7 @@ test "whatever fails, a shift is saved whole or not at all, and a retry by its k
 // A request to pack the day has time for just one of these breaks, and none can be packed.
 fn put_slow_breaks() {
   for hour in 10..14 {
-    _ = put_break("at-{hour}", "{hour}:00:00;00", 3600, own_spots("x-{hour}", 100))
+    _ = put_break("at-{hour}", "{hour}:00:00;00", 3600, spot_ids("x-{hour}", 100))
   }
 
   set_peer("feed", :slow(4s))
@@ -1326,13 +1317,12 @@ test "any day's playout list agrees with the model after each of any shifts" (
   set_time_limit(120s)
   with_server(() => {
     first = if is_near_midnight { 2_589_408 - 300 } else { 0 }
-    _ = put_fillers(stock_feed(fillers))
+    _ = put_fillers(stocked_ids(fillers))
     var breaks = List<(Text, Int, Plan)>()
     for at, plan in plans {
       id = "{9 - at}"
       begins = first + 60 * (at + 1)
-      _ = put_break(id, "{Timecode.at(begins)}", plan.frames, stock_feed(plan.clips))
-      if plan.is_packed { _ = pack_break(id) }
+      put_plan(id, begins, plan)
       breaks.push((id, begins, plan))
     }
 
@@ -1359,8 +1349,7 @@ fn Scope.path(self, field: Str) -> Text {
 
 // Packs `b` at 0 s and again at 1 s, and returns both replies. The feed changes at 0.5 s.
 fn pack_twice(first: Scope, second: Scope, change_feed: concurrent fn()) -> (Reply, Reply) {
-  Peers.bodies["slow"] = `{"frames":375}`
-  Peers.delays_ms["slow"] = 2000
+  stock(["slow"], frames: 375, delay_ms: 2000)
   _ = put_break("b", "18:00:00;00", 1800, ["soap", "slow"])
   tasks.all(
     () => first.pack("b"),
@@ -1400,8 +1389,7 @@ test "a later packing's lengths stand, whichever packing ends first" {
   with_server(() => {
     if was_unknown { Peers.statuses["soap"] = 404 }
     (earlier, later) = pack_twice(first, second, () => {
-      Peers.statuses.clear()
-      Peers.bodies["soap"] = `{"frames":500}`
+      stock(["soap"], frames: 500)
       if first_ends_last { Peers.delays_ms.clear() }
     })
 
@@ -1439,9 +1427,7 @@ test "a packing that's repeated by its key gets the first reply, and changes not
 
 // Sets what the feed says about soap to the next packing, which has this turn.
 fn answer_packing(packing: Packing, turn: Int) {
-  Peers.statuses.clear()
-  Peers.delays_ms["soap"] = packing.duration_ms(turn)
-  Peers.bodies["soap"] = json.object().put("frames", overlap_model.source_frames(turn)).finish()
+  stock(["soap"], source_frames(turn), packing.duration_ms(turn))
   match packing.reply {
     :length => {}
     :unknown_spot => Peers.statuses["soap"] = 404
@@ -1469,20 +1455,12 @@ test "however packings overlap, the settled one that began last stands" (packing
   })
 }
 
-// Has the feed give 375 for each of these spots, after this long.
-fn stock_slowly(spots: [Text], delay_ms: Int) {
-  for spot in spots {
-    Peers.bodies[spot] = `{"frames":375}`
-    Peers.delays_ms[spot] = delay_ms
-  }
-}
-
 test "a feed that limits its callers can be used, if INGEST_CALLS is within its limit" {
   calls = each(4, 1)
   with_server(() => {
     start(["INGEST_CALLS={calls}"])
-    spots = List.filled_by(6, i => "s{i + 1}")
-    stock_slowly(spots, delay_ms: 50)
+    spots = spot_ids("s", 6)
+    stock(spots, frames: 375, delay_ms: 50)
     Peers.call_limit = 4
 
     expect put_fillers(spots, on: "/days/2027-03-03").status() == 201
@@ -1490,12 +1468,12 @@ test "a feed that limits its callers can be used, if INGEST_CALLS is within its 
     _ = pack_day()
     expect Peers.most_open == calls
     expect rows() == [
-      "a,s1,placed,06:00:00;00,450,",
-      "a,s2,placed,06:00:15;00,449,",
-      "a,s3,placed,06:00:29;29,450,",
-      "a,s4,placed,06:00:44;29,449,",
-      "a,s5,placed,06:00:59;28,450,",
-      "a,s6,placed,06:01:15;00,449,",
+      "a,s-0,placed,06:00:00;00,450,",
+      "a,s-1,placed,06:00:15;00,449,",
+      "a,s-2,placed,06:00:29;29,450,",
+      "a,s-3,placed,06:00:44;29,449,",
+      "a,s-4,placed,06:00:59;28,450,",
+      "a,s-5,placed,06:01:15;00,449,",
     ]
   })
 }
@@ -1511,8 +1489,8 @@ test "every route that asks the feed has as many calls open as it may, and never
   set_time_limit(120s)
   with_server(() => {
     if setting is some(calls) { start(["INGEST_CALLS={calls}"]) }
-    spots = own_spots("spot", 20)
-    for at, spot in spots { stock_slowly([spot], delays_ms.get(at) else 50) }
+    spots = spot_ids("spot", 20)
+    for at, spot in spots { stock([spot], delay_ms: delays_ms.get(at) else 50) }
     _ = put_break("a", "06:00:00;00", 9000, spots)
     _ = put_break("b", "07:00:00;00", 9000, spots[..10])
     _ = put_break("c", "08:00:00;00", 9000, spots[10..])
@@ -1534,8 +1512,8 @@ test "breaks that are too long for INGEST_CALLS don't hold up the others" {
   with_server(() => {
     start(["INGEST_CALLS=1"])
     for hour in 10..12 {
-      spots = own_spots("x-{hour}", 11)
-      stock_slowly(spots, delay_ms: 0)
+      spots = spot_ids("x-{hour}", 11)
+      stock(spots)
       _ = put_break("at-{hour}", "{hour}:00:00;00", 9000, spots)
     }
 
@@ -1568,9 +1546,9 @@ test "at any INGEST_CALLS, one request for each break packs all that there's tim
     for at, each_break in mix {
       hour = 10 + at
       size = min(each_break.length.rounds * calls, 100)
-      spots = [each_break.common.name] + own_spots("{each_break.own.name}-{hour}", size - 1)
+      spots = [each_break.common.name] + spot_ids("{each_break.own.name}-{hour}", size - 1)
       good = spots.filter(spot => spot.starts_with("good"))
-      stock_slowly(good, delay_ms: 0)
+      stock(good)
       if good != spots or size > 9 * calls { unpackable.push("at-{hour}") }
       _ = put_break("at-{hour}", "{hour}:00:00;00", 3600, spots)
     }
@@ -1586,8 +1564,8 @@ test "a break of up to seven spots for each call is packed if the feed answers i
   set_time_limit(120s)
   with_server(() => {
     start(["INGEST_CALLS={calls}"])
-    spots = own_spots("spot", min(7 * calls, 100))
-    stock_slowly(spots, delay_ms: 4990)
+    spots = spot_ids("spot", min(7 * calls, 100))
+    stock(spots, delay_ms: 4990)
     _ = put_break("news", "18:00:00;00", 3600, spots)
     expect pack_break("news").text_at("status") == "packed"
   })
@@ -1595,17 +1573,7 @@ test "a break of up to seven spots for each call is packed if the feed answers i
 
 test "the server won't start unless INGEST_CALLS is a whole number from 1 to 16" {
   calls = each("0", "17", "2.5", "many", "-1", " ")
-  settings: [Str] = [
-    "STAFF_TOKENS=ann:{staff_token}",
-    "INGEST_URL={peer_address("feed")}",
-    "INGEST_CALLS={calls}",
-  ]
-
-  scenarios.run(main, autostart: false, settings: settings, () => {
-    since = checkpoint()
-    expect run_command("").exit_code == 2
-    expect has_line(since.log_lines(), ["INGEST_CALLS"])
-  })
+  expect_no_start("INGEST_CALLS={calls}", ["INGEST_CALLS"])
 }
 
 // There's one schedule, which all staff share, so every "customer" is the same person.

@@ -1,4 +1,5 @@
 // The ingest feed that the scenes run against.
+import json
 import server/scenarios { FakeResponse, PeerRequest, Peers }
 
 // The ingest feed on a good day: what it sends for each spot that it knows. It doesn't answer in
@@ -39,4 +40,20 @@ pub FakeFeed is Peers {
     body = @bodies.get(spot) else return FakeResponse { status: 404, delay_ms }
     FakeResponse { body, delay_ms }
   }
+}
+
+with Peers = FakeFeed {}
+
+// Has the feed give this length for each of the spots from now on, after this long.
+pub fn stock(spots: [Text], frames: Int = 25, delay_ms: Int = 0) {
+  for spot in spots {
+    Peers.bodies[spot] = json.object().put("frames", frames).finish()
+    Peers.delays_ms[spot] = delay_ms
+    _ = Peers.statuses.swap_remove(spot)
+  }
+}
+
+// Ids that the feed doesn't know until they're stocked.
+pub fn spot_ids(prefix: Str, count: Int) -> List<Text> {
+  List.filled_by(count, i => "{prefix}-{i}")
 }

@@ -8,16 +8,14 @@ pub const day = "/days/2027-03-02"
 pub const staff_token = "a-token-for-traffic-staff"
 pub const playout_token = "a-token-for-a-playout-client"
 
-pub fn with_server(scene: fn()) {
-  scenarios.run(
-    main.main,
-    settings: [
-      "STAFF_TOKENS=ann:{staff_token}",
-      "PLAYOUT_TOKENS=desk:{playout_token}",
-      "INGEST_URL={peer_address("feed")}",
-    ],
-    scene,
-  )
+pub fn with_server(scene: fn()) { scenarios.run(main.main, settings: usual_settings(), scene) }
+
+pub fn usual_settings() -> List<Text> {
+  [
+    "STAFF_TOKENS=ann:{staff_token}",
+    "PLAYOUT_TOKENS=desk:{playout_token}",
+    "INGEST_URL={peer_address("feed")}",
+  ]
 }
 
 pub fn staff() -> TestClient {
@@ -66,10 +64,10 @@ pub fn filler_ids(shown: Reply, at: Str = "") -> List<Text> {
   List.filled_by(shown.int_at("{at}fillers.size"), i => shown.text_at("{at}fillers.{i}.spot"))
 }
 
+pub fn download(on: Str = day) -> Reply { playout_client().get("{on}/playout.csv") }
+
 // The playout list, without its headings.
-pub fn rows(on: Str = day) -> List<Text> {
-  playout_client().get("{on}/playout.csv").body.lines()[1..].map(line => copy line)
-}
+pub fn rows(on: Str = day) -> List<Text> { download(on).body.lines()[1..].map(line => copy line) }
 
 pub fn has_line(lines: [Text], parts: [Str]) -> Bool {
   lines.any(line => parts.all(part => line.contains(part)))

@@ -7,12 +7,11 @@ import system { FakeDisk, FakeEnv, FakeLog }
 import tasks
 import server/fakes { FakeSignal }
 import ../main
+import ./fake_feed { spot_ids }
+import ./harness { day, playout_token, staff_token }
 
-const day = "/days/2027-03-02"
 const server_port = 8080
 const feed_port = 9000
-const staff_token = "a-token-for-traffic-staff"
-const playout_token = "a-token-for-a-playout-client"
 
 fn environment() -> FakeEnv {
   FakeEnv {
@@ -89,7 +88,7 @@ test "a day whose feed answers just after SIGTERM is still packed and saved" {
 test "a day that SIGTERM cuts off stays pending, and the feed isn't blamed" {
   // This feed takes calls and never answers, so 100 spots outlast the time that shutdown allows.
   _silent_feed = net.listen("127.0.0.1", feed_port)
-  spots = List.filled_by(100, i => "spot-{i}")
+  spots = spot_ids("spot", 100)
   reply = run_server(sigterm_at: 2s, () => {
     put_break("news", "18:00:00;00", spots)
     send(staff_token, "POST", "{day}/pack")
