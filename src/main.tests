@@ -270,21 +270,21 @@ test "a slow attempt that fails doesn't undo a later one that confirmed the old 
   })
 }
 
+type Harmless = saved_unchanged | failed_by_outage | packed_alike
+
 test "an attempt stands if meanwhile its break was saved unchanged, failed or packed alike" {
-  meanwhile = each(0..3)
+  meanwhile = each(Harmless.all)
   with_server(() => {
     _ = put_break("news", "18:00:00;00", 3600, ["soap"])
     slow = interrupted(
       () => pack_break("news"),
-      () => {
-        if meanwhile == 0 {
-          expect put_break("news", "18:00:00;00", 3600, ["soap"]).status() == 200
-        } else if meanwhile == 1 {
+      () => match meanwhile {
+        :saved_unchanged => expect put_break("news", "18:00:00;00", 3600, ["soap"]).status() == 200
+        :failed_by_outage => {
           set_peer("feed", :status(503))
           expect pack_break("news").text_at("status") == "failed"
-        } else {
-          expect pack_break("news").text_at("status") == "packed"
         }
+        :packed_alike => expect pack_break("news").text_at("status") == "packed"
       },
     )
 
@@ -673,22 +673,27 @@ test "a playout client can only read the fillers, and a stranger can't" {
   })
 }
 
+type ListChange = save | delete
+
 test "fillers aren't saved over a list that was saved or deleted meanwhile, even if it's as it was" {
   had_list = each(false, true)
-  meanwhile = each(0..3)
+  meanwhile: List<ListChange> = each([:save], [:delete, :save], [:delete, :save, :delete])
   with_server(() => {
     if had_list { _ = put_fillers(["p20"]) }
     slow = interrupted(
       () => put_fillers(["p10"]),
       () => {
-        if meanwhile > 0 { _ = staff().delete("{day}/fillers") }
-        _ = put_fillers(["p20"])
-        if meanwhile > 1 { _ = staff().delete("{day}/fillers") }
+        for change in meanwhile {
+          _ = match change {
+            :save => put_fillers(["p20"])
+            :delete => staff().delete("{day}/fillers")
+          }
+        }
       },
     )
 
     expect slow.status() == 409
-    if meanwhile > 1 {
+    if meanwhile.last() == :delete {
       expect saved_fillers().status() == 404
     } else {
       expect saved_fillers().text_at("fillers.0.spot") == "p20"
@@ -859,13 +864,20 @@ test "the playout list follows a day's fillers as its list and its breaks change
       "c,q15,filler,20:00:44;29,449,",
     ]
 
-    list = saved_fillers().body
     set_peer("feed", :down, optional: true)  // Nothing should call it.
     kill()
     start([])
     expect rows() == rotated
+  })
+}
 
-    set_peer("feed", :ok)
+test "a list of fillers that's refused leaves the saved list and the playout list as they were" {
+  with_server(() => {
+    put_two_breaks()
+    _ = pack_day()
+    list = put_fillers(["p20", "p15", "q15", "p10"]).body
+    filled = rows()
+
     refused = put_fillers(["p10", "nope"])
     expect refused.status() == 502 and refused.int_at("failures.size") == 1
     expect refused.text_at("failures.0.spot") == "nope"
@@ -873,7 +885,7 @@ test "the playout list follows a day's fillers as its list and its breaks change
     expect put_fillers(["p10", "p10"]).status() == 400
     expect put_fillers(spot_ids("promo", 21)).status() == 400
     expect playout_client().put("{day}/fillers", `{"fillers":["p10"]}`).status() == 403
-    expect rows() == rotated and saved_fillers().body == list
+    expect rows() == filled and saved_fillers().body == list
   })
 }
 
@@ -995,23 +1007,28 @@ test "a list that's downloaded while fillers are saved has the old ones or the n
   })
 }
 
+// A day with fillers, on which a and b are packed, c has failed and d is pending.
+fn put_mixed_day() {
+  _ = put_break("a", "17:30:00;00", 899, ["soap"])
+  _ = put_break("b", "18:00:30;01", 1800, ["soap", "cars"])
+  _ = put_break("c", "19:00:00;00", 899, ["nope"])
+  _ = put_fillers(["p15", "q15"])
+  _ = pack_day()
+  _ = put_break("d", "23:50:00;00", 899, ["tea"])
+}
+
 test "a day's later breaks follow each shift, and keep their packing" {
   with_server(() => {
-    on = "/days/2027-03-04"
-    _ = put_break("a", "17:30:00;00", 899, ["soap"], on)
-    _ = put_break("b", "18:00:30;01", 1800, ["soap", "cars"], on)
-    _ = put_break("c", "19:00:00;00", 899, ["nope"], on)
-    _ = put_fillers(["p15", "q15"], on)
-    failures = staff().post("{on}/pack", "").json_at("breaks.2.failures")
-    _ = put_break("d", "23:50:00;00", 899, ["tea"], on)
+    put_mixed_day()
+    failures = staff().get(day).json_at("breaks.2.failures")
 
     set_peer("feed", :down, optional: true)  // Nothing should call it.
     since = checkpoint()
-    late = shift("18:00:30;01", 899, on)
-    expect late.status() == 200 and late.body == staff().get(on).body
+    late = shift("18:00:30;01", 899)
+    expect late.status() == 200 and late.body == staff().get(day).body
     expect late.json_at("unpacked") == `["c","d"]` and late.json_at("breaks.2.failures") == failures
-    expect starts(on)[2..] == ["c 19:00:29;29", "d 23:50:29;29"]
-    late_rows = rows(on)
+    expect starts()[2..] == ["c 19:00:29;29", "d 23:50:29;29"]
+    late_rows = rows()
     expect late_rows == [
       "a,soap,placed,17:30:00;00,899,",
       "b,soap,placed,18:01:00;02,899,",
@@ -1024,20 +1041,12 @@ test "a day's later breaks follow each shift, and keep their packing" {
     ]
 
     // b is under way.
-    expect shift("18:01:00;03", -899, on).status() == 200 and rows(on) == late_rows
-    expect starts(on)[2..] == ["c 19:00:00;00", "d 23:50:00;00"]
+    expect shift("18:01:00;03", -899).status() == 200 and rows() == late_rows
+    expect starts()[2..] == ["c 19:00:00;00", "d 23:50:00;00"]
 
-    // d may end on the day's last frame, and no later.
-    expect shift("19:00:00;00", 17_084, on).status() == 400
-    expect starts(on)[2..] == ["c 19:00:00;00", "d 23:50:00;00"]
-    expect shift("19:00:00;00", 17_083, on).status() == 200
-    latest = staff().get(on).body
-    expect starts(on)[2..] == ["c 19:09:30;01", "d 23:59:30;01"]
-
-    expect shift("00:00:00;00", -1_888_111, on).status() == 400 and staff().get(on).body == latest
-    early = shift("00:00:00;00", -1800, on)
-    expect early.status() == 200 and starts(on)[2..] == ["c 19:08:29;29", "d 23:58:29;29"]
-    early_rows = rows(on)
+    expect shift("00:00:00;00", -1800).status() == 200
+    expect starts()[2..] == ["c 18:58:59;28", "d 23:48:59;28"]
+    early_rows = rows()
     expect early_rows == [
       "a,soap,placed,17:28:59;28,899,",
       "b,soap,placed,18:00:00;00,899,",
@@ -1052,8 +1061,42 @@ test "a day's later breaks follow each shift, and keep their packing" {
     expect since.outgoing_calls("GET").is_empty()
     kill()
     start([])
-    expect rows(on) == early_rows
+    expect rows() == early_rows
+  })
+}
 
+test "a shift may take a break to the day's last frame, but not out of the day" {
+  with_server(() => {
+    put_mixed_day()
+    since = checkpoint()
+    expect shift("19:00:00;00", 17_084).status() == 400
+    expect starts()[2..] == ["c 19:00:00;00", "d 23:50:00;00"]
+    expect shift("19:00:00;00", 17_083).status() == 200
+    latest = staff().get(day).body
+    expect starts()[2..] == ["c 19:09:30;01", "d 23:59:30;01"]
+
+    expect shift("00:00:00;00", -1_888_111).status() == 400 and staff().get(day).body == latest
+    expect shift("00:00:00;00", -1800).status() == 200
+    expect starts()[2..] == ["c 19:08:29;29", "d 23:58:29;29"]
+    expect since.outgoing_calls("GET").is_empty()
+  })
+}
+
+test "a shifted break stays packed if it's saved with its new start, but not with its old one" {
+  with_server(() => {
+    put_mixed_day()
+    _ = shift("18:00:30;01", -901)
+    same = put_break("b", "18:00:00;00", 1800, ["soap", "cars"])
+    expect same.status() == 200 and same.text_at("status") == "packed"
+    edited = put_break("b", "18:00:30;01", 1800, ["soap", "cars"])
+    expect edited.status() == 200 and edited.text_at("status") == "pending"
+  })
+}
+
+test "a shift that's refused, or has nothing to move, leaves the day as it was" {
+  with_server(() => {
+    put_mixed_day()
+    unshifted = staff().get(day).body
     for (client, body, status) in [
       (staff(), `{"from":"18:01:00;00","frames":899}`, 400),
       (staff(), `{"from":"18:00:00;00","frames":1.5}`, 400),
@@ -1063,14 +1106,9 @@ test "a day's later breaks follow each shift, and keep their packing" {
       (staff(), `{"from":"00:00:00;00","frames":0}`, 200),
       (staff(), `{"from":"23:59:00;02","frames":5000}`, 200),
     ] {
-      expect client.post("{on}/shift", body).status() == status
-      expect staff().get(on).body == early.body
+      expect client.post("{day}/shift", body).status() == status
+      expect staff().get(day).body == unshifted
     }
-
-    same = put_break("b", "18:00:00;00", 1800, ["soap", "cars"], on)
-    expect same.status() == 200 and same.text_at("status") == "packed"
-    edited = put_break("b", "18:00:30;01", 1800, ["soap", "cars"], on)
-    expect edited.status() == 200 and edited.text_at("status") == "pending"
   })
 }
 
@@ -1481,6 +1519,7 @@ test "a feed that limits its callers can be used, if INGEST_CALLS is within its 
 type Calls = Int where 1 <= it <= 16
 type QuickMs = Int where 50 <= it <= 1000
 type Delays = List<QuickMs> where it.size <= 20
+type FeedRoute = put_fillers | pack_break | pack_day
 
 test "every route that asks the feed has as many calls open as it may, and never more" (
   setting: Calls?,
@@ -1495,12 +1534,12 @@ test "every route that asks the feed has as many calls open as it may, and never
     _ = put_break("b", "07:00:00;00", 9000, spots[..10])
     _ = put_break("c", "08:00:00;00", 9000, spots[10..])
 
-    for route in 0..3 {
+    for route in FeedRoute.all {
       Peers.most_open = 0
       match route {
-        0 => expect put_fillers(spots).status() == 201
-        1 => expect pack_break("a").text_at("status") == "packed"
-        else => expect pack_day().json_at("unpacked") == "[]"
+        :put_fillers => expect put_fillers(spots).status() == 201
+        :pack_break => expect pack_break("a").text_at("status") == "packed"
+        :pack_day => expect pack_day().json_at("unpacked") == "[]"
       }
 
       expect Peers.most_open == (setting else 16)

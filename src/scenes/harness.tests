@@ -44,8 +44,8 @@ pub fn put_fillers(ids: [Text], on: Str = day) -> Reply {
   staff().put("{on}/fillers", json.object().put("fillers", ids).finish())
 }
 
-pub fn shift(from: Str, frames: Int, on: Str = day) -> Reply {
-  staff().post("{on}/shift", json.object().put("from", from).put("frames", frames).finish())
+pub fn shift(from: Str, frames: Int) -> Reply {
+  staff().post("{day}/shift", json.object().put("from", from).put("frames", frames).finish())
 }
 
 pub fn status_of(id: Str) -> Text { staff().get("{day}/breaks/{id}").text_at("status") }
