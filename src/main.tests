@@ -391,36 +391,6 @@ test "an early break that shares its spot with the others doesn't send packing b
   })
 }
 
-type SpotKind = good | unknown | hung
-
-// A break has one spot that others may have too, and if it's full, 99 of its own.
-data BreakMix { common: SpotKind, own: SpotKind, is_full: Bool }
-type DayMix = List<BreakMix> where it.size <= 5
-
-fn BreakMix.spots(self, hour: Int) -> List<Text> {
-  [@common.name] + spot_ids("{@own.name}-{hour}", if @is_full { 99 } else { 0 })
-}
-
-test "whatever the other breaks hold, one request for each break packs all that can be" (
-  mix: DayMix,
-) {
-  set_time_limit(120s)
-  with_server(() => {
-    var unpackable = List<Text>()
-    for at, each_break in mix {
-      hour = 10 + at
-      spots = each_break.spots(hour)
-      good = spots.filter(spot => spot.starts_with("good"))
-      stock(good)
-      if good != spots { unpackable.push("at-{hour}") }
-      _ = put_break("at-{hour}", "{hour}:00:00;00", 3600, spots)
-    }
-
-    expect is_last_break_packed(requests: mix.size + 1)
-    expect staff().get(day).json_at("unpacked") == json.encode(unpackable)
-  })
-}
-
 test "a break that's edited while its day is being packed stays pending" {
   with_server(() => {
     put_two_breaks()
@@ -1563,32 +1533,44 @@ test "breaks that are too long for INGEST_CALLS don't hold up the others" {
   })
 }
 
-// How many rounds of calls a break's spots take. At 4 s each, the 40 s run out in the tenth.
-table Length   | rounds: Int {
-  too_long     | 10
-  just_in_time | 9
-  half         | 5
-  short        | 1
+type SpotKind = good | unknown | hung
+
+// How long a break is, for a request that has so many calls open at once. At 4 s for each round of
+// calls, the 40 s run out in the tenth.
+type Length = too_long | just_in_time | half | one_round | one_spot
+
+// A break's first spot is `common` to others too, and the rest are its own.
+data BreakMix { common: SpotKind, own: SpotKind, length: Length }
+type DayMix = List<BreakMix> where it.size <= 5
+
+fn BreakMix.spots(self, hour: Int, calls: Int) -> List<Text> {
+  wanted = match @length {
+    :too_long => 10 * calls
+    :just_in_time => 9 * calls
+    :half => 5 * calls
+    :one_round => calls
+    :one_spot => 1
+  }
+
+  [@common.name] + spot_ids("{@own.name}-{hour}", min(wanted, 100) - 1)
 }
 
-// Other breaks may have its first spot too.
-data LongMix { common: SpotKind, own: SpotKind, length: Length }
-
 test "at any INGEST_CALLS, one request for each break packs all that there's time for" (
-  calls: Calls,
-  mix: [LongMix; 3],
+  drawn_calls: Calls,
+  mix: DayMix,
 ) {
   set_time_limit(120s)
+  setting: Calls? = each(none, some(drawn_calls))
   with_server(() => {
-    start(["INGEST_CALLS={calls}"])
+    if setting is some(value) { start(["INGEST_CALLS={value}"]) }
+    calls = setting else 16
     var unpackable = List<Text>()
     for at, each_break in mix {
       hour = 10 + at
-      size = min(each_break.length.rounds * calls, 100)
-      spots = [each_break.common.name] + spot_ids("{each_break.own.name}-{hour}", size - 1)
+      spots = each_break.spots(hour, calls)
       good = spots.filter(spot => spot.starts_with("good"))
       stock(good)
-      if good != spots or size > 9 * calls { unpackable.push("at-{hour}") }
+      if good != spots or spots.size > 9 * calls { unpackable.push("at-{hour}") }
       _ = put_break("at-{hour}", "{hour}:00:00;00", 3600, spots)
     }
 
