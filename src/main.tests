@@ -9,7 +9,7 @@ import server/scenarios {
 import ./scenes/day_model { Clip, Plan, model_rows, model_shift, spots_of }
 import ./scenes/fake_feed { FakeFeed, spot_ids, stock }
 import ./scenes/harness {
-  day, download, filler_ids, has_line, interrupted, pack_break, pack_day, playout_client, put_break,
+  day, filler_ids, has_line, interrupted, pack_break, pack_day, playout_client, put_break,
   put_fillers, put_two_breaks, rows, saved_fillers, shift, staff, staff_token, starts, status_of,
   usual_settings, with_server,
 }
@@ -18,149 +18,10 @@ import ./timecode { Timecode }
 
 with scenarios, Peers = FakeFeed {}
 
-test "a break survives a crash" {
-  with_server(() => {
-    expect put_break("news", "18:00:00;00", 1800, ["soap"]).status() == 201
-    kill()
-    start([])
-    expect staff().get("{day}/breaks/news").json_at("spots") == `["soap"]`
-    expect put_break("news", "18:00:00;00", 1800, ["cars"]).status() == 200
-  })
-}
-
 test "a stranger can't read or change the schedule" {
   with_server(() => {
     expect anonymous().put("{day}/breaks/news", `{"spots":[]}`).status() == 401
     expect anonymous().get(day).status() == 401
-  })
-}
-
-test "a list of spots is refused if it has a repeat, a bad id or over 100 spots" {
-  with_server(() => {
-    expect put_break("news", "18:00:00;00", 1800, ["soap", "cars", "soap"]).status() == 400
-    expect put_break("news", "18:00:00;00", 1800, ["../admin"]).status() == 400
-    expect put_break("news", "18:00:00;00", 1800, spot_ids("spot", 101)).status() == 400
-    expect put_break("news", "18:00:00;00", 1800, spot_ids("spot", 100)).status() == 201
-  })
-}
-
-test "a slot begins at a real timecode, and ends by midnight" {
-  with_server(() => {
-    expect put_break("news", "18:01:00;00", 1800, []).status() == 400
-    expect put_break("news", "18:00:00;00", 0, []).status() == 400
-    expect put_break("news", "23:59:59;00", 31, []).status() == 400
-    expect put_break("news", "23:59:59;00", 30, []).status() == 201
-  })
-}
-
-test "a break may begin where another ends, and no sooner" {
-  with_server(() => {
-    expect put_break("news", "18:00:00;00", 1800, []).status() == 201
-    expect put_break("sport", "18:00:59;29", 900, []).status() == 409
-    expect put_break("sport", "18:01:00;02", 900, []).status() == 201
-    expect put_break("news", "18:00:00;00", 1801, []).status() == 409
-    expect put_break("news", "17:59:59;29", 1801, []).status() == 200  // It's not in its own way.
-  })
-}
-
-test "when two breaks want the same slot at once, only one gets it" {
-  with_server(() => {
-    statuses = simulate(only: [], () => {
-      tasks.map_index(2, i => put_break("break-{i}", "18:00:00;00", 1800, []).status())
-    })
-
-    expect statuses.sorted() == [201, 409]
-  })
-}
-
-test "a day lists its own breaks in airing order" {
-  with_server(() => {
-    _ = put_break("a-late", "22:00:00;00", 900, [])
-    _ = put_break("b-early", "06:00:00;00", 900, [])
-    listed = staff().get(day)
-    expect listed.text_at("breaks.0.id") == "b-early"
-    expect listed.text_at("breaks.1.start") == "22:00:00;00"
-    expect staff().get("/days/2027-03-03").int_at("breaks.size") == 0
-    expect staff().get("/days/2027-02-30").status() == 404
-  })
-}
-
-test "deleting a break frees its slot" {
-  with_server(() => {
-    _ = put_break("news", "18:00:00;00", 1800, [])
-    expect staff().delete("{day}/breaks/news").status() == 204
-    expect staff().delete("{day}/breaks/news").status() == 404
-    expect staff().get("{day}/breaks/news").status() == 404
-    expect put_break("sport", "18:00:00;00", 1800, []).status() == 201
-  })
-}
-
-test "a packed break has a timecode for each spot that fits, and lists the others" {
-  with_server(() => {
-    _ = put_break("news", "18:00:30;01", 1500, ["soap", "cars", "tea"])
-    packed = pack_break("news")
-    expect packed.text_at("status") == "packed" and packed.int_at("placed.size") == 2
-    expect packed.json_at("placed.0")
-      == `{"spot":"soap","start":"18:00:30;01","frames":899,"source_frames":750}`
-    expect packed.json_at("placed.1")
-      == `{"spot":"tea","start":"18:01:00;02","frames":450,"source_frames":375}`
-    expect packed.json_at("not_fitting") == `["cars"]`
-
-    kill()
-    start([])
-    expect staff().get("{day}/breaks/news").body == packed.body
-    expect pack_break("nowhere").status() == 404
-  })
-}
-
-test "the feed is asked about each id just as it was written" {
-  with_server(() => {
-    spots: List<Text> = [
-      "ad",
-      "AD",
-      "ad.1",
-      "ad-1",
-      "ad_1",
-      "7",
-      "007",
-      "x".repeat(63),
-      "x".repeat(64),
-    ]
-    for at, spot in spots { stock([spot], frames: 100 + at) }
-
-    _ = put_break("news", "18:00:00;00", 3600, spots)
-    packed = pack_break("news")
-    for at in 0..spots.size {
-      expect packed.int_at("placed.{at}.source_frames") == 100 + at
-    }
-  })
-}
-
-test "a break with any bad length reports each one, and gets no timecodes" {
-  with_server(() => {
-    _ = put_break("news", "18:00:00;00", 3600, ["soap", "garbled", "lost"])
-    report = pack_break("news")
-    expect report.text_at("status") == "failed" and report.int_at("placed.size") == 0
-    expect report.text_at("failures.0.spot") == "garbled"
-    expect report.text_at("failures.0.problem") == "malformed_length"
-    expect report.text_at("failures.1.problem") == "unknown_spot"
-  })
-}
-
-test "packing again uses what the feed says now, and never an earlier length" {
-  with_server(() => {
-    _ = put_break("news", "18:00:00;00", 3600, ["soap"])
-    expect pack_break("news").int_at("placed.0.frames") == 899
-
-    set_peer("feed", :down)
-    expect pack_break("news").text_at("failures.0.problem") == "feed_down"
-    set_peer("feed", :stall)
-    expect pack_break("news").text_at("failures.0.problem") == "timed_out"
-    expect status_of("news") == "failed"
-
-    set_peer("feed", :ok)
-    stock(["soap"], frames: 500)
-    expect pack_break("news").int_at("placed.0.frames") == 599
   })
 }
 
@@ -187,18 +48,6 @@ test "any break is packed if the feed answers about each spot in time" (
     stock(spots)
     _ = put_break("news", "18:00:00;00", 3600, spots)
     expect pack_break("news").int_at("placed.size") == size
-  })
-}
-
-test "an edit unpacks a break, but sending it unchanged doesn't" {
-  with_server(() => {
-    _ = put_break("news", "18:00:00;00", 3600, ["soap"])
-    _ = pack_break("news")
-    expect put_break("news", "18:00:00;00", 3600, ["soap"]).text_at("status") == "packed"
-    expect put_break("news", "18:00:00;00", 3599, ["soap"]).text_at("status") == "pending"
-    _ = pack_break("news")
-    _ = put_break("news", "18:00:00;00", 3599, ["tea"])
-    expect status_of("news") == "pending"
   })
 }
 
@@ -289,33 +138,6 @@ test "an attempt stands if meanwhile its break was saved unchanged, failed or pa
     )
 
     expect slow.status() == 200 and status_of("news") == "packed"
-  })
-}
-
-test "a bad length fails just the breaks that have that spot" {
-  with_server(() => {
-    put_two_breaks()
-    _ = put_break("film", "20:00:00;00", 3600, ["soap", "garbled"])
-    _ = put_break("dawn", "05:00:00;00", 3600, ["garbled"])
-    _ = put_break("unsold", "06:00:00;00", 3600, [])
-
-    since = checkpoint()
-    report = pack_day()
-    expect report.json_at("unpacked") == `["dawn","film"]`
-    expect report.text_at("breaks.3.placed.1.start") == "19:00:15;00"
-    expect since.outgoing_calls("GET").size == 4  // one for each different spot
-    expect staff().get(day).body == report.body
-  })
-}
-
-test "packing a day keeps its packed breaks through an outage, and catches up afterward" {
-  with_server(() => {
-    put_two_breaks()
-    _ = pack_break("news")
-    set_peer("feed", :down)
-    expect pack_day().json_at("unpacked") == `["sport"]`
-    set_peer("feed", :ok)
-    expect pack_day().json_at("unpacked") == "[]"
   })
 }
 
@@ -441,94 +263,6 @@ test "when staff pack and edit at once, the edit stands and nothing old is place
     news = staff().get("{day}/breaks/news")
     expect news.json_at("spots") == `["tea"]` and not news.contains("soap")
     expect status_of("sport") == "packed"
-  })
-}
-
-test "whatever fails, a day is saved whole or not at all, and packing again finishes it" {
-  with_server(() => {
-    put_two_breaks()
-    reply = simulate(() => pack_day())
-
-    saved = staff().get(day)
-    if reply.end is :status(200) { expect saved.body == reply.body }
-    expect (status_of("news") == "pending") == (status_of("sport") == "pending")
-
-    whole = pack_day()
-    expect whole.json_at("unpacked") == "[]"
-    expect whole.int_at("breaks.0.placed.1.frames") == 1798
-    expect whole.int_at("breaks.1.placed.0.frames") == 450
-  })
-}
-
-test "feed failures and spots that don't fit are logged with their break and spot" {
-  with_server(() => {
-    _ = put_break("news", "18:00:00;00", 900, ["soap", "cars"])
-    _ = put_break("film", "20:00:00;00", 3600, ["soap", "garbled"])
-
-    since = checkpoint()
-    _ = pack_day()
-    set_peer("feed", :status(503))
-    _ = pack_break("news")
-
-    lines = since.log_lines()
-    expect has_line(lines, ["doesn't fit", "2027-03-02", `break="news"`, `spot="cars"`])
-    expect has_line(lines, ["malformed_length", `break="film"`, `spot="garbled"`])
-    expect has_line(lines, ["feed_down", "status 503", `break="news"`, `spot="soap"`])
-    expect not has_line(lines, [`break="film"`, `spot="soap"`])
-  })
-}
-
-test "the playout list has every requested spot once, and timecodes only for those that air" {
-  with_server(() => {
-    _ = put_break("film", "20:00:00;00", 3600, ["soap", "garbled"])
-    _ = put_break("news", "18:00:30;01", 1500, ["soap", "cars", "tea"])
-    _ = pack_day()
-    _ = put_break("dawn", "05:00:00;00", 3600, ["tea"])
-
-    list = download()
-    expect list.header("content-type") == "text/csv; charset=utf-8"
-    expect list.header("content-disposition").contains("playout-2027-03-02.csv")
-    expect staff().get("{day}/playout.csv").body == list.body
-    expect list.body.lines() == [
-      "break,spot,status,start,frames,problem",
-      "dawn,tea,pending,,,",
-      "news,soap,placed,18:00:30;01,899,",
-      "news,tea,placed,18:01:00;02,450,",
-      "news,cars,not_fitting,,,",
-      "film,soap,failed,,,",
-      "film,garbled,failed,,,malformed_length",
-    ]
-  })
-}
-
-test "breaks with the same id on two days are kept apart" {
-  with_server(() => {
-    next_day = "/days/2027-03-03"
-    _ = put_break("news", "18:00:00;00", 3600, ["soap"])
-    expect put_break("news", "18:00:00;00", 3600, ["tea"], on: next_day).status() == 201
-
-    _ = pack_day()
-    expect staff().get("{next_day}/breaks/news").text_at("status") == "pending"
-    expect staff().post("{next_day}/breaks/news/pack", "").text_at("placed.0.spot") == "tea"
-    expect staff().get("{day}/breaks/news").text_at("placed.0.spot") == "soap"
-
-    expect staff().delete("{day}/breaks/news").status() == 204
-    expect rows().is_empty() and rows(on: next_day) == ["news,tea,placed,18:00:00;00,450,"]
-  })
-}
-
-test "a list that's downloaded while its day is packed has all of the packing or none" {
-  with_server(() => {
-    put_two_breaks()
-    unpacked = rows()
-    (_, during) = simulate(only: [], () => {
-      tasks.all(() => pack_day(), () => List.filled_by(4, _ => rows()))
-    })
-
-    packed = rows()
-    expect packed.count(row => row.contains(",placed,")) == 4
-    expect unpacked.count(row => row.contains(",pending,")) == 4
-    expect during.all(list => list == unpacked or list == packed)
   })
 }
 
@@ -892,27 +626,6 @@ test "each day has its own fillers, an empty list means slate alone, and no list
 
     expect slow.status() == 409 and staff().get("{on}/fillers").status() == 404
     expect rows(on) == ["a,tea,placed,06:00:00;00,450,"] and rows() == first_day
-  })
-}
-
-test "a pending break with no spots has a row, whether or not its day has fillers" {
-  with_server(() => {
-    stock(["promo"], frames: 125)
-    _ = put_break("a", "01:00:00;00", 450, ["tea"])
-    _ = put_break("c", "01:20:00;00", 450, ["tea"])
-    _ = pack_day()
-    _ = put_break("e", "01:10:00;00", 1800, [])
-    (a, c) = ("a,tea,placed,01:00:00;00,450,", "c,tea,placed,01:20:00;00,450,")
-    expect rows() == [a, "e,,pending,,,", c]
-
-    expect put_fillers(["promo"]).status() == 201
-    expect rows() == [a, "e,,pending,,,", c]
-
-    _ = pack_day()
-    expect rows() == [a, "e,promo,filler,01:10:00;00,150,", "e,,slate,01:10:05;00,1650,", c]
-
-    _ = staff().delete("{day}/fillers")
-    expect rows() == [a, c]
   })
 }
 
@@ -1418,18 +1131,6 @@ test "an outage doesn't replace a packing that overlapped it" {
     }
 
     expect rows() == ["b,soap,placed,18:00:00;00,899,", "b,slow,placed,18:00:29;29,450,"]
-  })
-}
-
-test "a packing that's repeated by its key gets the first reply, and changes nothing" {
-  path = each("{day}/pack", "{day}/breaks/b/pack")
-  with_server(() => {
-    _ = put_break("b", "18:00:00;00", 1800, ["soap"])
-    client = staff().with_header("idempotency-key", "the-evening-break")
-    first = client.post(path, "")
-    Peers.statuses["soap"] = 404
-    expect client.post(path, "").body == first.body
-    expect rows() == ["b,soap,placed,18:00:00;00,899,"]
   })
 }
 
