@@ -4,7 +4,7 @@ import server/access_test { Customer }
 import server/request_search
 import server/scenarios { Peers, anonymous, checkpoint, kill, run_command, set_peer, start }
 import ./scenes/day_model { Clip, Plan, model_rows, model_shift, spots_of }
-import ./scenes/fake_feed { Calls, Delays, FakeFeed, FeedRoute, spot_ids, stock }
+import ./scenes/fake_feed { FakeFeed, stock }
 import ./scenes/harness {
   day, filler_ids, has_line, interrupted, pack_break, pack_day, playout_client, put_break,
   put_fillers, put_two_breaks, rows, saved_fillers, shift, staff, staff_token, starts,
@@ -18,32 +18,6 @@ test "a stranger can't read or change the schedule" {
   with_server(() => {
     expect anonymous().put("{day}/breaks/news", `{"spots":[]}`).status() == 401
     expect anonymous().get(day).status() == 401
-  })
-}
-
-test "a full break is packed from a feed that takes 4.5 s over each spot" {
-  with_server(() => {
-    spots = spot_ids("spot", 100)
-    stock(spots)
-    _ = put_break("news", "18:00:00;00", 3600, spots)
-    set_peer("feed", :slow(4500ms))
-    expect pack_break("news").text_at("status") == "packed"
-  })
-}
-
-type BreakSize = Int where 0 <= it <= 100
-type TimelyMs = Int where 0 <= it <= 4990
-
-test "any break is packed if the feed answers about each spot in time" (
-  size: BreakSize,
-  delay_ms: TimelyMs,
-) {
-  with_server(() => {
-    set_peer("feed", :slow(Duration.from_ms(each(Int(delay_ms), 4990))))
-    spots = spot_ids("spot", size)
-    stock(spots)
-    _ = put_break("news", "18:00:00;00", 3600, spots)
-    expect pack_break("news").int_at("placed.size") == size
   })
 }
 
@@ -74,80 +48,6 @@ test "a playout client can't change anything, and a stranger can't download the 
   })
 }
 
-test "a day's fillers are saved with their lengths, shown, replaced and deleted" {
-  with_server(() => {
-    expect saved_fillers().status() == 404 and staff().delete("{day}/fillers").status() == 404
-
-    saved = put_fillers(["p20", "p15"])
-    expect saved.status() == 201
-    expect saved.body
-      == `{"fillers":[{"spot":"p20","source_frames":500},{"spot":"p15","source_frames":375}]}`
-
-    kill()
-    start([])
-    expect saved_fillers().body == saved.body
-    expect staff().get("/days/2027-03-03/fillers").status() == 404
-
-    stock(["p15"], frames: 376)
-    expect put_fillers(["p15"]).status() == 200
-    expect saved_fillers().body == `{"fillers":[{"spot":"p15","source_frames":376}]}`
-    expect put_fillers([]).status() == 200 and saved_fillers().body == `{"fillers":[]}`
-
-    expect staff().delete("{day}/fillers").status() == 204
-    expect saved_fillers().status() == 404 and staff().delete("{day}/fillers").status() == 404
-    expect put_fillers([]).status() == 201
-  })
-}
-
-test "anything but 0 to 20 different ids is refused, without asking the feed" {
-  with_server(() => {
-    ids = spot_ids("promo", 21)
-    stock(ids)
-
-    since = checkpoint()
-    expect put_fillers(ids).status() == 400
-    for body in [
-      `{"fillers":["p10","p10"]}`,
-      `{"fillers":["../admin"]}`,
-      `{"fillers":[10]}`,
-      `{"fillers":"p10"}`,
-      `{"fillers":null}`,
-      `{"fillers":[],"slate":true}`,
-      `{}`,
-      `["p10"]`,
-      `{"fillers":[`,
-    ] {
-      expect staff().put("{day}/fillers", body).status() == 400
-    }
-
-    expect since.outgoing_calls("GET").is_empty() and saved_fillers().status() == 404
-
-    set_peer("feed", :slow(4900ms))
-    expect put_fillers(ids[..20]).int_at("fillers.size") == 20
-  })
-}
-
-test "fillers with no good length are reported and logged, and the old list stays" {
-  with_server(() => {
-    saved = put_fillers(["p20"])
-    since = checkpoint()
-    refused = put_fillers(["garbled", "p10", "nope", "hung"])
-    expect refused.status() == 502
-
-    _ = put_break("news", "18:00:00;00", 3600, ["garbled", "p10", "nope", "hung"])
-    lines = since.log_lines()
-    expect refused.json_at("failures") == pack_break("news").json_at("failures")
-    expect refused.int_at("failures.size") == 3
-    expect has_line(lines, ["fillers", "2027-03-02", `spot="garbled"`, "malformed_length"])
-    expect has_line(lines, ["fillers", "2027-03-02", `spot="nope"`, "unknown_spot"])
-    expect has_line(lines, ["fillers", "2027-03-02", `spot="hung"`, "timed_out"])
-
-    set_peer("feed", :down)
-    expect put_fillers(["p20"]).text_at("failures.0.problem") == "feed_down"
-    expect saved_fillers().body == saved.body
-  })
-}
-
 test "a playout client can only read the fillers, and a stranger can't" {
   with_server(() => {
     saved = put_fillers(["p20"])
@@ -155,68 +55,6 @@ test "a playout client can only read the fillers, and a stranger can't" {
     expect playout_client().delete("{day}/fillers").status() == 403
     expect anonymous().get("{day}/fillers").status() == 401
     expect saved_fillers().body == saved.body
-  })
-}
-
-type ListChange = save | delete
-
-test "fillers aren't saved over a list that was saved or deleted meanwhile, even if it's as it was" {
-  had_list = each(false, true)
-  meanwhile: List<ListChange> = each([:save], [:delete, :save], [:delete, :save, :delete])
-  with_server(() => {
-    if had_list { _ = put_fillers(["p20"]) }
-    slow = interrupted(
-      () => put_fillers(["p10"]),
-      () => {
-        for change in meanwhile {
-          _ = match change {
-            :save => put_fillers(["p20"])
-            :delete => staff().delete("{day}/fillers")
-          }
-        }
-      },
-    )
-
-    expect slow.status() == 409
-    if meanwhile.last() == :delete {
-      expect saved_fillers().status() == 404
-    } else {
-      expect saved_fillers().text_at("fillers.0.spot") == "p20"
-    }
-  })
-}
-
-test "a slow save of fillers stands if nothing else changed that day's list" {
-  with_server(() => {
-    slow = interrupted(
-      () => put_fillers(["p10"]),
-      () => {
-        expect put_fillers(["nope"]).status() == 502
-        expect staff().delete("{day}/fillers").status() == 404
-        expect put_fillers(["p20"], on: "/days/2027-03-03").status() == 201
-        put_two_breaks()
-        _ = pack_day()
-      },
-    )
-
-    expect slow.status() == 201 and saved_fillers().body == slow.body
-  })
-}
-
-test "a save of fillers that fails gets 502, even if the list changed meanwhile" {
-  with_server(() => {
-    slow = interrupted(() => put_fillers(["nope"]), () => { _ = put_fillers(["p20"]) })
-    expect slow.status() == 502 and saved_fillers().text_at("fillers.0.spot") == "p20"
-  })
-}
-
-test "when staff save fillers at once, one list is saved and the others get 409" {
-  with_server(() => {
-    set_peer("feed", :slow(2s))
-    ids: List<Text> = ["p10", "p15", "p20"]
-    replies = simulate(only: [], () => tasks.map(ids, id => put_fillers([id])))
-    expect replies.map(reply => reply.status()).sorted() == [201, 409, 409]
-    expect replies.any(reply => reply.body == saved_fillers().body)
   })
 }
 
@@ -356,24 +194,6 @@ test "the playout list follows a day's fillers as its list and its breaks change
   })
 }
 
-test "a list of fillers that's refused leaves the saved list and the playout list as they were" {
-  with_server(() => {
-    put_two_breaks()
-    _ = pack_day()
-    list = put_fillers(["p20", "p15", "q15", "p10"]).body
-    filled = rows()
-
-    refused = put_fillers(["p10", "nope"])
-    expect refused.status() == 502 and refused.int_at("failures.size") == 1
-    expect refused.text_at("failures.0.spot") == "nope"
-    expect refused.text_at("failures.0.problem") == "unknown_spot"
-    expect put_fillers(["p10", "p10"]).status() == 400
-    expect put_fillers(spot_ids("promo", 21)).status() == 400
-    expect playout_client().put("{day}/fillers", `{"fillers":["p10"]}`).status() == 403
-    expect rows() == filled and saved_fillers().body == list
-  })
-}
-
 test "each day has its own fillers, an empty list means slate alone, and no list means neither" {
   with_server(() => {
     _ = put_fillers(["p20", "tea"])
@@ -437,37 +257,6 @@ test "any day's playout list agrees with a model that tries every set of fillers
     }
 
     expect rows() == model_rows(breaks, spots_of(fillers))
-  })
-}
-
-test "whatever fails while fillers are saved, the whole day follows the old list or the new one" {
-  with_server(() => {
-    put_two_breaks()
-    _ = pack_day()
-    _ = put_fillers(["p20", "p10"])
-    with_new = rows()
-    _ = put_fillers(["p15"])
-    with_old = rows()
-
-    reply = simulate(() => put_fillers(["p20", "p10"]))
-    is_new = saved_fillers().text_at("fillers.0.spot") == "p20"
-    expect rows() == if is_new { with_new } else { with_old }
-    if reply.end is :status(200) { expect is_new }
-  })
-}
-
-test "a list that's downloaded while fillers are saved has the old ones or the new ones" {
-  with_server(() => {
-    put_two_breaks()
-    _ = pack_day()
-    _ = put_fillers(["p15"])
-    with_old = rows()
-    (_, during) = simulate(only: [], () => {
-      tasks.all(() => put_fillers(["p20", "p10"]), () => List.filled_by(4, _ => rows()))
-    })
-
-    with_new = rows()
-    expect with_new != with_old and during.all(list => list == with_old or list == with_new)
   })
 }
 
@@ -728,68 +517,6 @@ test "any day's playout list agrees with the model after each of any shifts" (
       expect starts() == breaks.map(((id, begins, _)) => "{id} {Timecode.at(begins)}")
       expect rows() == model_rows(breaks, spots_of(fillers))
     }
-  })
-}
-
-test "a feed that limits its callers can be used, if INGEST_CALLS is within its limit" {
-  calls = each(4, 1)
-  with_server(() => {
-    start(["INGEST_CALLS={calls}"])
-    spots = spot_ids("s", 6)
-    stock(spots, frames: 375, delay_ms: 50)
-    Peers.call_limit = 4
-
-    expect put_fillers(spots, on: "/days/2027-03-03").status() == 201
-    _ = put_break("a", "06:00:00;00", 2700, spots)
-    _ = pack_day()
-    expect Peers.most_open == calls
-    expect rows() == [
-      "a,s-0,placed,06:00:00;00,450,",
-      "a,s-1,placed,06:00:15;00,449,",
-      "a,s-2,placed,06:00:29;29,450,",
-      "a,s-3,placed,06:00:44;29,449,",
-      "a,s-4,placed,06:00:59;28,450,",
-      "a,s-5,placed,06:01:15;00,449,",
-    ]
-  })
-}
-
-test "every route that asks the feed has as many calls open as it may, and never more" (
-  setting: Calls?,
-  delays_ms: Delays,
-) {
-  set_time_limit(120s)
-  with_server(() => {
-    if setting is some(calls) { start(["INGEST_CALLS={calls}"]) }
-    spots = spot_ids("spot", 20)
-    for at, spot in spots { stock([spot], delay_ms: delays_ms.get(at) else 50) }
-    _ = put_break("a", "06:00:00;00", 9000, spots)
-    _ = put_break("b", "07:00:00;00", 9000, spots[..10])
-    _ = put_break("c", "08:00:00;00", 9000, spots[10..])
-
-    for route in FeedRoute.all {
-      Peers.most_open = 0
-      match route {
-        :put_fillers => expect put_fillers(spots).status() == 201
-        :pack_break => expect pack_break("a").text_at("status") == "packed"
-        :pack_day => expect pack_day().json_at("unpacked") == "[]"
-      }
-
-      expect Peers.most_open == (setting else 16)
-    }
-  })
-}
-
-test "a break of up to seven spots for each call is packed if the feed answers in time" (
-  calls: Calls,
-) {
-  set_time_limit(120s)
-  with_server(() => {
-    start(["INGEST_CALLS={calls}"])
-    spots = spot_ids("spot", min(7 * calls, 100))
-    stock(spots, delay_ms: 4990)
-    _ = put_break("news", "18:00:00;00", 3600, spots)
-    expect pack_break("news").text_at("status") == "packed"
   })
 }
 

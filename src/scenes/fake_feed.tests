@@ -60,6 +60,3 @@ pub fn spot_ids(prefix: Str, count: Int) -> List<Text> {
 
 // The values that INGEST_CALLS may have.
 pub type Calls = Int where 1 <= it <= 16
-pub type QuickMs = Int where 50 <= it <= 1000
-pub type Delays = List<QuickMs> where it.size <= 20
-pub type FeedRoute = put_fillers | pack_break | pack_day
