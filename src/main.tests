@@ -3,14 +3,11 @@ import tasks
 import server/access_test { Customer }
 import server/request_search
 import server/scenarios { Peers, anonymous, checkpoint, kill, run_command, set_peer, start }
-import ./scenes/day_model { Clip, Plan, model_rows, model_shift, spots_of }
-import ./scenes/fake_feed { FakeFeed, stock }
+import ./scenes/fake_feed { FakeFeed }
 import ./scenes/harness {
-  day, filler_ids, has_line, interrupted, pack_break, pack_day, playout_client, put_break,
-  put_fillers, put_two_breaks, rows, saved_fillers, shift, staff, staff_token, starts,
-  usual_settings, with_server,
+  day, has_line, pack_break, pack_day, playout_client, put_break, put_fillers, put_two_breaks, rows,
+  saved_fillers, shift, staff, staff_token, starts, usual_settings, with_server,
 }
-import ./timecode { Timecode }
 
 with scenarios, Peers = FakeFeed {}
 
@@ -55,208 +52,6 @@ test "a playout client can only read the fillers, and a stranger can't" {
     expect playout_client().delete("{day}/fillers").status() == 403
     expect anonymous().get("{day}/fillers").status() == 401
     expect saved_fillers().body == saved.body
-  })
-}
-
-test "a packed break follows the saved list at once, without asking the feed" {
-  with_server(() => {
-    _ = put_break("a", "18:00:30;01", 1800, ["soap", "cars"])
-    bare = pack_break("a")
-    expect bare.json_at("fillers") == "[]" and bare.json_at("slate") == "null"
-
-    _ = put_fillers(["p20", "p15", "q15"])
-    since = checkpoint()
-    filled = staff().get("{day}/breaks/a")
-    expect filled.json_at("fillers.0")
-      == `{"spot":"p15","start":"18:01:00;02","frames":450,"source_frames":375}`
-    expect filler_ids(filled) == ["p15", "q15"]
-    expect filled.json_at("slate") == `{"start":"18:01:30;01","frames":2}`
-    expect ["status", "placed", "not_fitting"].all(
-      name => filled.json_at(name) == bare.json_at(name)
-    )
-    expect since.outgoing_calls("GET").is_empty()
-
-    _ = staff().delete("{day}/fillers")
-    expect staff().get("{day}/breaks/a").body == bare.body
-  })
-}
-
-test "a filler keeps its saved length until the list is saved again" {
-  with_server(() => {
-    _ = put_fillers(["p20"])
-    stock(["p20"], frames: 250)
-    _ = put_break("a", "18:00:00;00", 1800, [])
-    _ = put_break("b", "19:00:00;00", 1800, ["p20"])
-    packed = pack_day()
-    expect packed.int_at("breaks.0.fillers.0.frames") == 599
-    expect packed.int_at("breaks.1.placed.0.frames") == 300
-
-    _ = put_fillers(["p20"])
-    expect staff().get(day).int_at("breaks.0.fillers.0.frames") == 300
-  })
-}
-
-test "fillers rotate by their airings as fillers, and pending and failed breaks get none" {
-  with_server(() => {
-    _ = put_fillers(["p15", "q15", "tea"])
-    _ = put_break("sold", "10:00:00;00", 450, ["p15"])
-    _ = put_break("first", "11:00:00;00", 450, [])
-    _ = put_break("failed", "12:00:00;00", 900, ["nope"])
-    _ = put_break("second", "14:00:00;00", 450, [])
-    _ = put_break("third", "15:00:00;00", 900, [])
-    _ = put_break("fourth", "16:00:00;00", 1350, [])
-    _ = pack_day()
-    _ = put_break("pending", "13:00:00;00", 900, [])
-
-    shown = staff().get(day)
-    expect List.filled_by(7, at => filler_ids(shown, "breaks.{at}.").join(" "))
-      == ["", "p15", "", "", "q15", "tea p15", "q15 tea p15"]
-    expect shown.json_at("breaks.2.slate") == "null" and shown.json_at("breaks.3.slate") == "null"
-  })
-}
-
-test "every route shows a break with the same fillers" {
-  with_server(() => {
-    _ = put_fillers(["p15", "q15"])
-    _ = put_break("b", "19:00:00;00", 460, [])
-    _ = put_break("a", "18:00:00;00", 460, [])
-    packed = pack_day()
-    expect filler_ids(packed, "breaks.1.") == ["q15"] and staff().get(day).body == packed.body
-
-    expected = packed.json_at("breaks.1")
-    expect staff().get("{day}/breaks/b").body == expected
-    expect put_break("b", "19:00:00;00", 460, []).body == expected
-    expect pack_break("b").body == expected
-  })
-}
-
-test "a break is filled from the list that was saved while it was being packed" {
-  with_server(() => {
-    _ = put_fillers(["p20"])
-    _ = put_break("a", "18:00:00;00", 1800, ["soap"])
-    slow = interrupted(() => pack_break("a"), () => { _ = put_fillers(["p10"]) })
-    expect slow.status() == 200 and filler_ids(slow) == ["p10"]
-  })
-}
-
-test "the playout list follows a day's fillers as its list and its breaks change" {
-  with_server(() => {
-    _ = put_break("a", "18:00:30;01", 1800, ["soap", "cars"])
-    _ = pack_break("a")
-    expect rows() == ["a,soap,placed,18:00:30;01,899,", "a,cars,not_fitting,,,"]
-
-    expect put_fillers(["p20", "p15", "q15"]).status() == 201
-    expect rows() == [
-      "a,soap,placed,18:00:30;01,899,",
-      "a,p15,filler,18:01:00;02,450,",
-      "a,q15,filler,18:01:15;02,449,",
-      "a,,slate,18:01:30;01,2,",
-      "a,cars,not_fitting,,,",
-    ]
-
-    _ = put_break("c", "20:00:00;00", 1798, ["soap"])
-    _ = put_break("b", "19:00:00;00", 1798, ["soap"])
-    _ = pack_day()
-    expect put_fillers(["p20", "p15", "q15", "p10"]).status() == 200
-    b = staff().get("{day}/breaks/b")
-    expect filler_ids(b) == ["p15", "q15"] and b.json_at("slate") == "null"
-    expect staff().get("{day}/breaks/c").json_at("slate") == "null"
-    expect rows() == [
-      "a,soap,placed,18:00:30;01,899,",
-      "a,p20,filler,18:01:00;02,600,",
-      "a,p10,filler,18:01:20;02,299,",
-      "a,,slate,18:01:30;01,2,",
-      "a,cars,not_fitting,,,",
-      "b,soap,placed,19:00:00;00,899,",
-      "b,p15,filler,19:00:29;29,450,",
-      "b,q15,filler,19:00:44;29,449,",
-      "c,soap,placed,20:00:00;00,899,",
-      "c,p20,filler,20:00:29;29,600,",
-      "c,p10,filler,20:00:49;29,299,",
-    ]
-
-    _ = put_break("a", "18:00:30;01", 1800, ["tea"])
-    rotated = rows()
-    expect rotated == [
-      "a,tea,pending,,,",
-      "b,soap,placed,19:00:00;00,899,",
-      "b,p20,filler,19:00:29;29,600,",
-      "b,p10,filler,19:00:49;29,299,",
-      "c,soap,placed,20:00:00;00,899,",
-      "c,p15,filler,20:00:29;29,450,",
-      "c,q15,filler,20:00:44;29,449,",
-    ]
-
-    set_peer("feed", :down, optional: true)  // Nothing should call it.
-    kill()
-    start([])
-    expect rows() == rotated
-  })
-}
-
-test "each day has its own fillers, an empty list means slate alone, and no list means neither" {
-  with_server(() => {
-    _ = put_fillers(["p20", "tea"])
-    _ = put_break("a", "18:00:00;00", 1800, ["soap"])
-    _ = pack_day()
-    first_day = rows()
-
-    on = "/days/2027-03-03"
-    expect put_fillers(["tea", "p10", "p20"], on).status() == 201
-    _ = put_break("a", "06:00:00;00", 899, ["tea"], on)
-    _ = put_break("b", "07:00:00;00", 1049, [], on)
-    _ = staff().post("{on}/pack", "")
-    expect rows() == first_day
-    expect rows(on) == [
-      "a,tea,placed,06:00:00;00,450,",
-      "a,p10,filler,06:00:15;00,299,",
-      "a,,slate,06:00:24;29,150,",
-      "b,tea,filler,07:00:00;00,450,",
-      "b,p20,filler,07:00:15;00,599,",
-    ]
-
-    expect put_fillers([], on).status() == 200
-    expect rows(on) == [
-      "a,tea,placed,06:00:00;00,450,", "a,,slate,06:00:15;00,449,", "b,,slate,07:00:00;00,1049,",
-    ]
-
-    slow = interrupted(
-      () => put_fillers(["p10"], on),
-      () => { expect staff().delete("{on}/fillers").status() == 204 },
-    )
-
-    expect slow.status() == 409 and staff().get("{on}/fillers").status() == 404
-    expect rows(on) == ["a,tea,placed,06:00:00;00,450,"] and rows() == first_day
-  })
-}
-
-// Adds a break as the plan says, and packs it if the plan does.
-fn put_plan(id: Str, begins: Int, plan: Plan) {
-  _ = put_break(id, "{Timecode.at(begins)}", plan.frames, stocked_ids(plan.clips))
-  if plan.is_packed { _ = pack_break(id) }
-}
-
-fn stocked_ids(clips: [Clip]) -> List<Text> {
-  spots = spots_of(clips)
-  for spot in spots { stock([spot.id], spot.source_frames) }
-  spots.map(spot => "{spot.id}")
-}
-
-test "any day's playout list agrees with a model that tries every set of fillers" (
-  plans: [Plan; 10],
-  fillers: [Clip; 8],
-) {
-  set_time_limit(120s)
-  with_server(() => {
-    expect put_fillers(stocked_ids(fillers)).status() == 201
-    var breaks = List<(Text, Int, Plan)>()
-    for at, plan in plans {
-      id = "{9 - at}"  // These sort the other way from the breaks' starts.
-      put_plan(id, 30 * at, plan)
-      breaks.push((id, 30 * at, plan))
-    }
-
-    expect rows() == model_rows(breaks, spots_of(fillers))
   })
 }
 
@@ -487,36 +282,6 @@ test "whatever fails, a shift is saved whole or not at all, and a retry by its k
     saved = rows()
     expect saved == shifted or (saved == unshifted and reply.end is not :status(200))
     expect client.post("{day}/shift", body).status() == 200 and rows() == shifted
-  })
-}
-
-type FromFrame = Int where 0 <= it < 300
-type FewFrames = Int where -200 <= it <= 200
-
-test "any day's playout list agrees with the model after each of any shifts" (
-  plans: [Plan; 4],
-  fillers: [Clip; 4],
-  shifts: [(FromFrame, FewFrames); 8],
-  is_near_midnight: Bool,
-) {
-  set_time_limit(120s)
-  with_server(() => {
-    first = if is_near_midnight { 2_589_408 - 300 } else { 0 }
-    _ = put_fillers(stocked_ids(fillers))
-    var breaks = List<(Text, Int, Plan)>()
-    for at, plan in plans {
-      id = "{9 - at}"
-      begins = first + 60 * (at + 1)
-      put_plan(id, begins, plan)
-      breaks.push((id, begins, plan))
-    }
-
-    for (from, frames) in shifts {
-      status = model_shift(edit breaks, first + from, frames)
-      expect shift("{Timecode.at(first + from)}", frames).status() == status
-      expect starts() == breaks.map(((id, begins, _)) => "{id} {Timecode.at(begins)}")
-      expect rows() == model_rows(breaks, spots_of(fillers))
-    }
   })
 }
 

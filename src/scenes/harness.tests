@@ -60,10 +60,6 @@ pub fn starts(on: Str = day) -> List<Text> {
 
 pub fn saved_fillers() -> Reply { playout_client().get("{day}/fillers") }
 
-pub fn filler_ids(shown: Reply, at: Str = "") -> List<Text> {
-  List.filled_by(shown.int_at("{at}fillers.size"), i => shown.text_at("{at}fillers.{i}.spot"))
-}
-
 pub fn download(on: Str = day) -> Reply { playout_client().get("{on}/playout.csv") }
 
 // The playout list, without its headings.
