@@ -36,6 +36,10 @@ test "a stranger can't read or change the schedule" {
   })
 }
 
+test "a stranger can ask whether the server is up" {
+  with_server(() => { expect anonymous().get("/healthz").status() == 200 })
+}
+
 test "a playout client can't change anything, and a stranger can't download the list" {
   with_server(() => {
     put_two_breaks()

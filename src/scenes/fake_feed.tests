@@ -9,6 +9,7 @@ pub shared type FakeFeed {
     ("soap", `{"frames":750}`),
     ("cars", `{"frames":1500}`),
     ("tea", `{"frames":375}`),
+    ("promo", `{"frames":125}`),
     ("p20", `{"frames":500}`),
     ("p15", `{"frames":375}`),
     ("q15", `{"frames":375}`),
@@ -18,6 +19,7 @@ pub shared type FakeFeed {
   // Other statuses and delays, for the spots that have them. A call gets those of when it came.
   pub statuses: Map<Text, Int> = Map(),
   pub delays_ms: Map<Text, Int> = Map(),
+  pub sends_latin1: Bool = false,
   // It answers 429 to a call that comes while this many are open.
   pub call_limit: Int? = none,
   pub open_until: List<Moment> = [],
@@ -38,9 +40,12 @@ pub FakeFeed is Peers {
 
     if @statuses.get(spot) is some(status) { return FakeResponse { status, delay_ms } }
     body = @bodies.get(spot) else return FakeResponse { status: 404, delay_ms }
+    if @sends_latin1 { return FakeResponse { binary_body: latin1(body), delay_ms } }
     FakeResponse { body, delay_ms }
   }
 }
+
+fn latin1(text: Str) -> List<u8> { text.char_list().map(char => u8(Int(char))) }
 
 with Peers = FakeFeed {}
 

@@ -101,6 +101,24 @@ test "a list of fillers that's refused leaves the saved list and the playout lis
   })
 }
 
+test "a save that's repeated by its key asks the feed again, but changes nothing" {
+  with_server(() => {
+    client = staff().with_header("idempotency-key", "the-evening-fillers")
+    body = `{"fillers":["promo"]}`
+    first = client.put("{day}/fillers", body)
+    expect first.status() == 201 and first.int_at("fillers.0.source_frames") == 125
+
+    stock(["promo"], frames: 250)
+    second = client.put("{day}/fillers", body)
+    expect second.status() == 201 and second.body == first.body
+
+    Peers.statuses["promo"] = 404
+    third = client.put("{day}/fillers", body)
+    expect third.status() == 502 and third.text_at("error") == "no_length"
+    expect saved_fillers().body == `{"fillers":[{"spot":"promo","source_frames":125}]}`
+  })
+}
+
 type ListChange = save | delete
 
 test "fillers aren't saved over a list that was saved or deleted meanwhile, even if it's as it was" {

@@ -158,7 +158,7 @@ test "each day has its own fillers, an empty list means slate alone, and no list
     expect put_fillers(["tea", "p10", "p20"], on).status() == 201
     _ = put_break("a", "06:00:00;00", 899, ["tea"], on)
     _ = put_break("b", "07:00:00;00", 1049, [], on)
-    _ = staff().post("{on}/pack", "")
+    _ = pack_day(on)
     expect rows() == first_day
     expect rows(on) == [
       "a,tea,placed,06:00:00;00,450,",

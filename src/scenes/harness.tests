@@ -38,7 +38,7 @@ pub fn put_two_breaks() {
 
 pub fn pack_break(id: Str) -> Reply { staff().post("{day}/breaks/{id}/pack", "") }
 
-pub fn pack_day() -> Reply { staff().post("{day}/pack", "") }
+pub fn pack_day(on: Str = day) -> Reply { staff().post("{on}/pack", "") }
 
 pub fn put_fillers(ids: [Text], on: Str = day) -> Reply {
   staff().put("{on}/fillers", json.object().put("fillers", ids).finish())

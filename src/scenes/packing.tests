@@ -60,6 +60,20 @@ test "a break with any bad length reports each one, and gets no timecodes" {
   })
 }
 
+test "a reply that isn't UTF-8 fails its break, even if that spot wouldn't have fitted" {
+  with_server(() => {
+    Peers.bodies["tea"] = `{"frames":375,"title":"thé"}`
+    Peers.sends_latin1 = true
+    _ = put_break("a", "18:00:00;00", 899, ["soap", "tea"])
+    _ = pack_day()
+    expect rows() == ["a,soap,failed,,,", "a,tea,failed,,,malformed_length"]
+
+    Peers.sends_latin1 = false
+    _ = pack_day()
+    expect rows() == ["a,soap,placed,18:00:00;00,899,", "a,tea,not_fitting,,,"]
+  })
+}
+
 test "packing again uses what the feed says now, and never an earlier length" {
   with_server(() => {
     _ = put_break("news", "18:00:00;00", 3600, ["soap"])
@@ -74,6 +88,17 @@ test "packing again uses what the feed says now, and never an earlier length" {
     set_peer("feed", :ok)
     stock(["soap"], frames: 500)
     expect pack_break("news").int_at("placed.0.frames") == 599
+  })
+}
+
+test "a packed break keeps its lengths, so a day can air one spot at two" {
+  with_server(() => {
+    _ = put_break("a", "18:00:00;00", 900, ["soap"])
+    _ = pack_day()
+    stock(["soap"], frames: 500)
+    _ = put_break("b", "19:00:00;00", 900, ["soap"])
+    _ = pack_day()
+    expect rows() == ["a,soap,placed,18:00:00;00,899,", "b,soap,placed,19:00:00;00,599,"]
   })
 }
 

@@ -1,7 +1,7 @@
 // Downloading the playout list.
 import tasks
 import server/scenarios { Peers }
-import ./fake_feed { FakeFeed, stock }
+import ./fake_feed { FakeFeed }
 import ./harness {
   day, download, pack_day, put_break, put_fillers, put_two_breaks, rows, staff, with_server,
 }
@@ -33,7 +33,6 @@ test "the playout list has every requested spot once, and timecodes only for tho
 
 test "a pending break with no spots has a row, whether or not its day has fillers" {
   with_server(() => {
-    stock(["promo"], frames: 125)
     _ = put_break("a", "01:00:00;00", 450, ["tea"])
     _ = put_break("c", "01:20:00;00", 450, ["tea"])
     _ = pack_day()

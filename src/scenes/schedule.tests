@@ -78,6 +78,19 @@ test "an edit unpacks a break, but sending it unchanged doesn't" {
   })
 }
 
+test "a past day can be edited, the case of an id matters, and If-Match is ignored" {
+  with_server(() => {
+    on = "/days/1999-12-31"
+    expect put_break("news", "18:00:00;00", 900, ["soap"], on).status() == 201
+    expect put_break("News", "19:00:00;00", 900, ["soap"], on).status() == 201
+    _ = pack_day(on)
+
+    plan = `{"start":"19:00:00;00","slot_frames":900,"spots":["tea"]}`
+    expect staff().with_header("if-match", `"old"`).put("{on}/breaks/News", plan).status() == 200
+    expect rows(on) == ["news,soap,placed,18:00:00;00,899,", "News,tea,pending,,,"]
+  })
+}
+
 test "deleting a break frees its slot" {
   with_server(() => {
     _ = put_break("news", "18:00:00;00", 1800, [])

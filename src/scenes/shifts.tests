@@ -137,6 +137,23 @@ test "a shift can't take a break past one that stays, and can be undone" {
   })
 }
 
+test "a shift that's refused says why" {
+  with_server(() => {
+    _ = put_break("a", "01:00:00;00", 1800, [])
+    _ = put_break("b", "01:10:00;00", 1800, [])
+    _ = put_break("c", "01:20:00;00", 1800, [])
+    for (frames, status, message) in [
+      (-21_000, 409, "A break would pass another."),
+      (-35_964, 409, "A break would overlap another."),  // b would pass a too.
+      (-200_000, 400, "A break would start before 00:00:00;00."),
+      (2_500_000, 400, "A break would run past midnight."),
+    ] {
+      refused = shift("01:10:00;00", frames)
+      expect refused.status() == status and refused.text_at("message") == message
+    }
+  })
+}
+
 test "a shift needs a timecode and at most a day of frames, even if it has nothing to move" {
   with_server(() => {
     for frames in [2_589_408, -2_589_408] {

@@ -208,6 +208,30 @@ test "a break whose spot the feed has since refused isn't packed with an earlier
   })
 }
 
+test "a refusal doesn't stop another break that's being packed with that spot" {
+  with_server(() => {
+    stock(["slow"], frames: 375, delay_ms: 2000)
+    _ = put_break("a", "18:00:00;00", 1800, ["soap", "slow"])
+    _ = put_break("b", "19:00:00;00", 1800, ["soap"])
+    (first, second) = tasks.all(
+      () => pack_break("a"),
+      () => {
+        wait(500ms)
+        Peers.statuses["soap"] = 404
+        wait(500ms)
+        pack_break("b")
+      },
+    )
+
+    expect first.status() == 200 and second.status() == 200
+    expect rows() == [
+      "a,soap,placed,18:00:00;00,899,",
+      "a,slow,placed,18:00:29;29,450,",
+      "b,soap,failed,,,unknown_spot",
+    ]
+  })
+}
+
 fn Scope.pack(self, id: Str) -> Reply {
   match self {
     :whole_day => pack_day()
