@@ -1,5 +1,5 @@
 // A commercial break, as it's stored.
-import ./ids { SpotId }
+import ./ids { SpotId, has_no_repeats }
 import ./ingest { Answer, Failure }
 import ./packing { Spot }
 import ./slot { Slot }
@@ -9,10 +9,6 @@ const max_spots = 100
 // The spots that are wanted in a break, in airing order.
 pub type SpotList = List<SpotId>
   where it.size <= max_spots and has_no_repeats(it), "must list at most 100 spots, each once"
-
-pub fn has_no_repeats(spots: [SpotId]) -> Bool {
-  spots.all(spot => spots.count(other => other == spot) == 1)
-}
 
 // What came of the last attempt to pack a break. A packed break stores only the feed's lengths, so
 // every timecode that's shown comes straight from `packing.pack`.

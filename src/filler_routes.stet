@@ -6,9 +6,8 @@ import settings
 import time { Date }
 import server/http { Request, Response, SignedIn, Staff }
 import server/verbs { Verbs }
-import ./breaks { has_no_repeats }
 import ./fillers { FillerList, max_fillers }
-import ./ids { SpotId }
+import ./ids { SpotId, has_no_repeats }
 import ./ingest { Failure, Feed }
 import ./state { State, database }
 import ./views { FillersView }
@@ -74,11 +73,7 @@ fn delete_fillers(caller: Staff<Text>, request: Request, date: Date) -> Response
 
 fn log_failures(date: Date, failures: [Failure]) {
   for failure in failures {
-    logging.error("a day's fillers can't be saved, as the feed gave no length", [
-      ("date", "{date}"),
-      ("spot", "{failure.spot}"),
-      ("problem", "{failure.problem}"),
-      ("detail", "{failure.detail}"),
-    ])
+    fields: List<(LogLine, LogLine)> = [("date", "{date}")] + failure.log_fields()
+    logging.error("a day's fillers can't be saved, as the feed gave no length", fields)
   }
 }

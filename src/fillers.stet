@@ -1,5 +1,5 @@
 // A day's list of fillers, as it's stored.
-import ./breaks { has_no_repeats }
+import ./ids { has_no_repeats }
 import ./packing { Spot }
 
 pub const max_fillers = 20

@@ -6,6 +6,8 @@ pub type BreakId = Text
 pub type SpotId = Text
   where is_id(it), "must be 1 to 64 letters, digits, -, _ or ., and begin with a letter or a digit"
 
+pub fn has_no_repeats(ids: [SpotId]) -> Bool { ids.all(id => ids.count(other => other == id) == 1) }
+
 // Ids go into URLs and spreadsheets as they are, so none can be ".." or begin a formula.
 fn is_id(text: Str) -> Bool {
   first = text.get(0) else return false

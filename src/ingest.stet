@@ -29,6 +29,10 @@ pub fn Problem.is_refusal(self) -> Bool {
 // Why a spot has no length. `detail` is for whoever has to mend the feed.
 pub data Failure is Json { spot: SpotId, problem: Problem, detail: Text }
 
+pub fn Failure.log_fields(self) -> [(LogLine, LogLine); 3] {
+  [("spot", "{@spot}"), ("problem", "{@problem}"), ("detail", "{@detail}")]
+}
+
 pub type Answer = length(SourceFrames) | failed(Failure)
 
 // A spot is `late` if its call began too near the end of the time to get its whole `time_per_spot`.
@@ -113,7 +117,7 @@ fn interpret(spot: SpotId, sent: web.SendResult) -> Answer {
 
   claim if result is :failed(failure) { failure.spot == spot }
 
-  // Any status but 200 settles it, whatever became of the body.
+  // If the status isn't 200, it alone says what the problem is, whatever became of the body.
   if sent.status() is some(status) and status != 200 {
     return failed(spot, if status == 404 { :unknown_spot } else { :feed_down }, "status {status}")
   }

@@ -69,7 +69,7 @@ fn main() {
   http_config.validate(host)
   with saved_state.Store = database.open(), settings.Given = settings.give(feed) {
     cores.each(config.core_count(port), _ => {
-      // The pool is quiet because packer logs each failed call, along with its break.
+      // The pool is quiet because the routes log each failed call, along with its day or break.
       with Http = client.new_pool(quiet: true) {
         http.serve(
           host,

@@ -103,11 +103,7 @@ fn log_problems(date: Date, id: Str, attempt: Break) {
         logging.warn("a spot doesn't fit its break", [("spot", "{spot.id}")])
       }
       :failed(failures) => for failure in failures {
-        logging.error("a break can't be packed, as the feed gave no length", [
-          ("spot", "{failure.spot}"),
-          ("problem", "{failure.problem}"),
-          ("detail", "{failure.detail}"),
-        ])
+        logging.error("a break can't be packed, as the feed gave no length", failure.log_fields())
       }
     }
   }

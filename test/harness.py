@@ -1,11 +1,13 @@
 """What the scripts share: the built server, a real feed for it, and a client."""
 import http.client
 import json
+import math
 import os
 import socketserver
 import subprocess
 import sys
 import threading
+import time
 
 DAY = "/days/2027-03-02"
 FRAMES_PER_DAY = 2_589_408
@@ -69,4 +71,13 @@ def call(method, path, body=None, expected=200):
     text = response.read().decode()
     connection.close()
     assert response.status == expected, f"{method} {path}: {response.status} {text[:200]}"
+    return text
+
+
+def timed(label, method, path, body=None, max_seconds=math.inf):
+    began = time.monotonic()
+    text = call(method, path, body)
+    seconds = time.monotonic() - began
+    print(f"{label}: {seconds:.2f} s, {len(text):,} bytes")
+    assert seconds < max_seconds, f"{label} took too long"
     return text

@@ -3,10 +3,9 @@
 checks its playout list with exact fractions."""
 import csv
 import json
-import time
 from fractions import Fraction
 
-from harness import call, frame_of, length_reply, start_feed, start_server
+from harness import call, frame_of, length_reply, start_feed, start_server, timed
 
 BREAKS, SPOTS_PER_BREAK, SLOT_FRAMES = 500, 100, 3500
 
@@ -21,13 +20,6 @@ def source_frames(spot):
 
 def start_of(number):
     return f"{number * 2 // 60:02}:{number * 2 % 60:02}:30;00"
-
-
-def timed(label, method, path, body=None):
-    began = time.monotonic()
-    text = call(method, path, body)
-    print(f"{label}: {time.monotonic() - began:.2f} s, {len(text):,} bytes")
-    return text
 
 
 def shift(label, frames):

@@ -2,32 +2,24 @@
 """Fills the largest days that the limits allow on the built server, with 20 fillers of awkward
 lengths, and checks that every frame of the day airs once and that no filler falls behind."""
 import csv
+import functools
 import itertools
 import json
 import random
-import time
 from concurrent.futures import ThreadPoolExecutor
 
-from harness import FRAMES_PER_DAY, call, frame_of, length_reply, start_feed, start_server
+from harness import FRAMES_PER_DAY, call, frame_of, length_reply, start_feed, start_server, timed
 
 BREAKS, SPOTS_PER_BREAK = 500, 100
 FILLERS = [f"f{i}".rjust(64, "0") for i in range(20)]
 filler_lengths = {}
+quickly = functools.partial(timed, max_seconds=2)
 
 
 def timecode_of(frame):
     tens, rest = divmod(frame, 17982)
     label = frame + 18 * tens + 2 * max(0, (rest - 2) // 1798)
     return f"{label // 108000:02}:{label // 1800 % 60:02}:{label // 30 % 60:02};{label % 30:02}"
-
-
-def timed(label, method, path, body=None):
-    began = time.monotonic()
-    text = call(method, path, body)
-    seconds = time.monotonic() - began
-    print(f"  {label}: {seconds:.2f} s")
-    assert seconds < 2, f"{label} took too long"
-    return text
 
 
 def plan_of(number, start, frames):
@@ -57,7 +49,7 @@ def fill_day(slots):
     plans = [plan_of(number, starts[number], frames) for number, frames in enumerate(slots)]
     for number, plan in enumerate(plans):
         call("PUT", f"/breaks/{number}", plan, expected=201)
-    assert json.loads(timed("pack", "POST", "/pack"))["unpacked"] == []
+    assert json.loads(quickly("pack", "POST", "/pack"))["unpacked"] == []
 
     gap, draw = max(slots) * 1001 // 1200, random.Random(1)
     for name, lengths in {
@@ -67,15 +59,15 @@ def fill_day(slots):
     }.items():
         print(f"{max(slots)} frames at most, and fillers that are {name}")
         filler_lengths.update(zip(FILLERS, lengths))
-        timed("save", "PUT", "/fillers", {"fillers": FILLERS})
-        playout = timed("download", "GET", "/playout.csv")
+        quickly("save", "PUT", "/fillers", {"fillers": FILLERS})
+        playout = quickly("download", "GET", "/playout.csv")
         check_list(playout)
 
-        last = json.loads(timed("show the day", "GET", ""))["breaks"][-1]
+        last = json.loads(quickly("show the day", "GET", ""))["breaks"][-1]
         path = f"/breaks/{BREAKS - 1}"
-        assert json.loads(timed("show a break", "GET", path)) == last
-        assert json.loads(timed("save it unchanged", "PUT", path, plans[-1])) == last
-        assert json.loads(timed("pack it again", "POST", f"{path}/pack")) == last
+        assert json.loads(quickly("show a break", "GET", path)) == last
+        assert json.loads(quickly("save it unchanged", "PUT", path, plans[-1])) == last
+        assert json.loads(quickly("pack it again", "POST", f"{path}/pack")) == last
         with ThreadPoolExecutor(8) as clients:
             assert set(clients.map(lambda _: call("GET", "/playout.csv"), range(8))) == {playout}
 
@@ -84,9 +76,9 @@ def fill_day(slots):
     call("POST", "/shift", {"from": plans[1]["start"], "frames": -1}, expected=409)
     call("DELETE", "/breaks/0", expected=204)
     day = call("GET", "")
-    early = json.loads(timed("shift", "POST", "/shift", {"from": "00:00:00;00", "frames": -slots[0]}))
+    early = json.loads(quickly("shift", "POST", "/shift", {"from": "00:00:00;00", "frames": -slots[0]}))
     assert [frame_of(each["start"]) + slots[0] for each in early["breaks"]] == starts[1:-1]
-    assert timed("shift back", "POST", "/shift", {"from": "00:00:00;00", "frames": slots[0]}) == day
+    assert quickly("shift back", "POST", "/shift", {"from": "00:00:00;00", "frames": slots[0]}) == day
 
     for number in range(1, BREAKS):
         call("DELETE", f"/breaks/{number}", expected=204)
