@@ -11,9 +11,9 @@ import server/http
 import server/saved_state
 import ./filler_routes
 import ./ingest { Feed }
-import ./packer
-import ./playout
-import ./schedule
+import ./packing_routes
+import ./playout_routes
+import ./schedule_routes
 import ./state { database }
 
 const staff_role = 1
@@ -27,10 +27,10 @@ fn add_routes(edit router: http.Router<Text>) {
     route.entry is :staff | :credential or route.text == "GET /healthz"
   }
 
-  schedule.add_routes(edit router)
+  schedule_routes.add_routes(edit router)
   filler_routes.add_routes(edit router)
-  packer.add_routes(edit router)
-  playout.add_routes(edit router)
+  packing_routes.add_routes(edit router)
+  playout_routes.add_routes(edit router)
   router.health("/healthz", () => true)
 }
 

@@ -1,38 +1,18 @@
 // The day as a CSV playout list. Every requested spot has a row, and so does every break that isn't
 // packed, so that it shows up in the list. Only what airs has a start and a length.
 import csv
-import time { Date }
-import server/http { Request, Response, SignedIn }
-import server/sheets
-import server/verbs { Verbs }
 import ./breaks { Break }
 import ./fillers { FillerList }
 import ./filling
 import ./packing { Spot }
-import ./state { database }
 import ./timecode { Timecode }
 import ./views { BreakView, DayView, PlacementView }
-
-pub fn add_routes(edit router: http.Router<Text>) {
-  router.read("GET /days/:date/playout.csv", download)
-}
-
-fn download(_: SignedIn<Text>, request: Request, date: Date) -> Response {
-  claim if succeeds { sheets.download returned result }
-  claim before sheets.download(_, sheet) {
-    any views.of_day(_, _) returned day { day.date == date and holds(sheet, table_of(day.breaks)) }
-  }
-
-  database.read(request, state => {
-    sheets.download("playout-{date}.csv", sheet_of(views.of_day(state, date)))
-  })
-}
 
 type Row = List<Text>
 
 const header: Row = ["break", "spot", "status", "start", "frames", "problem"]
 
-fn sheet_of(day: DayView) -> csv.Writer {
+pub fn sheet_of(day: DayView) -> csv.Writer {
   claim holds(result, table_of(day.breaks))
 
   // Playout needs each cell exactly as it is, and no id can be a spreadsheet's formula.
@@ -152,10 +132,12 @@ fn idle_row(id: Str, spot: Str, status: Str, problem: Str) -> Row {
   [id, spot, status, "", "", problem]
 }
 
-spec fn table_of(breaks: [BreakView]) -> [Row] { [header] + breaks.flat_map(view => rows_of(view)) }
+pub spec fn table_of(breaks: [BreakView]) -> [Row] {
+  [header] + breaks.flat_map(view => rows_of(view))
+}
 
 // Whether the sheet's text reads back as just these rows.
-spec fn holds(sheet: csv.Writer, table: [Row]) -> Bool {
+pub spec fn holds(sheet: csv.Writer, table: [Row]) -> Bool {
   not sheet.escapes_formulas()
     and sheet.separator_byte() == ','
     and csv.is_written_table(sheet.pending_text(), table, ',', false)
