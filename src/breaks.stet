@@ -1,7 +1,7 @@
 // A commercial break, as it's stored.
 import ./ids { SpotId, has_no_repeats }
 import ./ingest { Answer, Failure }
-import ./packing { Spot }
+import ./placing { Spot }
 import ./slot { Slot }
 
 const max_spots = 100
@@ -11,7 +11,7 @@ pub type SpotList = List<SpotId>
   where it.size <= max_spots and has_no_repeats(it), "must list at most 100 spots, each once"
 
 // What came of the last attempt to pack a break. A packed break stores only the feed's lengths, so
-// every timecode that's shown comes straight from `packing.pack`.
+// every timecode that's shown comes straight from `placing.place`.
 pub type Outcome = pending | packed(List<Spot>) | failed(List<Failure>)
 
 // Whether the feed settled it, by giving every length or by refusing a spot.

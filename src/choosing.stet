@@ -5,7 +5,7 @@
 // totals, at one step for each filler and each frame of the gap. Breaks can't overlap, so a whole
 // day takes at most 20 times 2,160,000 steps, whatever the lengths are.
 import ./fillers { max_fillers }
-import ./packing { Spot }
+import ./placing { Spot }
 
 // Returns a set of fillers with the longest total that's at most `room`, in rank order. Of two such
 // sets, the one that has the best-ranked filler that the other lacks wins.

@@ -1,4 +1,4 @@
-import ./packing { SourceFrames }
+import ./placing { SourceFrames }
 
 // The positions of the fillers that are chosen from these lengths.
 fn chosen_of(lengths: [SourceFrames], room: Size) -> List<Int> {

@@ -1,6 +1,6 @@
 // A day's list of fillers, as it's stored.
 import ./ids { has_no_repeats }
-import ./packing { Spot }
+import ./placing { Spot }
 
 pub const max_fillers = 20
 

@@ -1,7 +1,7 @@
 // Fills what a break's spots leave of its slot, with fillers and then the slate.
 import ./choosing { among, length_of }
 import ./fillers { FillerList }
-import ./packing {
+import ./placing {
   Placement, Spot, aired, is_within_half_a_frame, nearest_broadcast_frames, sourced, spots_in,
 }
 import ./slot { Slot }
@@ -24,9 +24,9 @@ pub fn rank(list: FillerList, airings: Map<Text, Int>) -> FillerList {
   list.sorted_by(filler => airings.get(filler.id) else 0)
 }
 
-// Returns what airs after `packing.pack(slot, spots)`. `ranked` has the day's fillers, best first.
+// Returns what airs after `placing.place(slot, spots)`. `ranked` has the day's fillers, best first.
 pub fn fill(slot: Slot, spots: [Spot], ranked: FillerList) -> Filling {
-  spec before = packing.pack(slot, spots).placed
+  spec before = placing.place(slot, spots).placed
 
   // After every filler, the frames aired are within half a frame of the exact total.
   claim every count in 0..=result.fillers.size {
@@ -59,7 +59,7 @@ pub fn fill(slot: Slot, spots: [Spot], ranked: FillerList) -> Filling {
     ranked.has(filler.spot) and not spots.any(spot => spot.id == filler.spot.id)
   }
 
-  placed = packing.pack(slot, spots).placed
+  placed = placing.place(slot, spots).placed
   var source_total = placed.sum(placement => placement.spot.source_frames)
   var aired_total = placed.sum(placement => placement.frames)
 
@@ -94,7 +94,7 @@ fn longest_source_frames(slot: Slot) -> Int { (slot.frames * 1001 + 500) / 1200 
 // No frame is dead air or airs twice, and nothing airs outside the slot.
 pub proof fn each_frame_airs_once(slot: Slot, spots: [Spot], ranked: FillerList, frame: Int) {
   spec filled = fill(slot, spots, ranked)
-  claim airing_at(packing.pack(slot, spots).placed, frame)
+  claim airing_at(placing.place(slot, spots).placed, frame)
       + airing_at(filled.fillers, frame)
       + (if filled.slate is some(slate) and slate.start <= frame < slate.start + slate.frames {
         1
@@ -103,7 +103,7 @@ pub proof fn each_frame_airs_once(slot: Slot, spots: [Spot], ranked: FillerList,
       })
     == if slot.start <= frame < slot.start + slot.frames { 1 } else { 0 }
 
-  placed = packing.pack(slot, spots).placed
+  placed = placing.place(slot, spots).placed
   back_to_back_airs_once(placed, slot.start, frame)
   back_to_back_airs_once(filled.fillers, slot.start + aired(placed), frame)
 }
@@ -116,7 +116,7 @@ pub proof fn airs_in_rank_order(slot: Slot, spots: [Spot], ranked: FillerList) {
   has_distinct_ids(ranked)
   choosing.keeps_rank_order(
     allowed_in(spots, ranked),
-    longest_source_frames(slot) - sourced(packing.pack(slot, spots).placed),
+    longest_source_frames(slot) - sourced(placing.place(slot, spots).placed),
   )
 }
 
@@ -131,7 +131,7 @@ pub proof fn leaves_fewest_frames(
   require over >= 0, would_leave(slot, spots, ranked, set, over)
   claim (fill(slot, spots, ranked).slate?.frames else 0) <= over
 
-  placed = packing.pack(slot, spots).placed
+  placed = placing.place(slot, spots).placed
   filled = fill(slot, spots, ranked)
   longer_airs_longer(
     slot.frames - over,
@@ -143,7 +143,7 @@ pub proof fn leaves_fewest_frames(
     <= longest_source_frames(slot)
   choosing.no_set_comes_nearer(
     allowed_in(spots, ranked),
-    longest_source_frames(slot) - sourced(packing.pack(slot, spots).placed),
+    longest_source_frames(slot) - sourced(placing.place(slot, spots).placed),
     set,
   )
 }
@@ -162,7 +162,7 @@ pub proof fn ties_go_by_rank(slot: Slot, spots: [Spot], ranked: FillerList, set:
 
   claim if set.has(allowed[at]) { spots_in(filled.fillers).has(allowed[at]) }
 
-  placed = packing.pack(slot, spots).placed
+  placed = placing.place(slot, spots).placed
   end = slot.frames - (filled.slate?.frames else 0)
   longer_airs_longer(
     end,
@@ -174,7 +174,7 @@ pub proof fn ties_go_by_rank(slot: Slot, spots: [Spot], ranked: FillerList, set:
   has_distinct_ids(ranked)
   choosing.wins_ties(
     allowed,
-    longest_source_frames(slot) - sourced(packing.pack(slot, spots).placed),
+    longest_source_frames(slot) - sourced(placing.place(slot, spots).placed),
     set,
     at,
   )
@@ -185,7 +185,7 @@ spec fn would_leave(slot: Slot, spots: [Spot], ranked: FillerList, set: [Spot], 
   allowed = ranked.filter(filler => not spots.any(spot => spot.id == filler.id))
   is_within_half_a_frame(
     slot.frames - over,
-    sourced(packing.pack(slot, spots).placed) + length_of(among(allowed, set)),
+    sourced(placing.place(slot, spots).placed) + length_of(among(allowed, set)),
   )
 }
 

@@ -1,4 +1,4 @@
-import ./packing { SourceFrames }
+import ./placing { SourceFrames }
 
 fn spot(id: Str, source_frames: SourceFrames) -> Spot { Spot { id, source_frames } }
 
@@ -49,9 +49,9 @@ test "a filler fits just when a spot of its length would" {
   for frames in 1..=2500 {
     slot = Slot { start: 0, frames }
     longest = longest_source_frames(slot)
-    expect packing.pack(slot, [spot("a", longest + 1)]).placed.is_empty()
+    expect placing.place(slot, [spot("a", longest + 1)]).placed.is_empty()
     expect fill(slot, [], [spot("a", longest)]).fillers
-      == packing.pack(slot, [spot("a", longest)]).placed
+      == placing.place(slot, [spot("a", longest)]).placed
     expect fill(slot, [], [spot("a", longest)]).fillers.size == 1
   }
 }

@@ -5,7 +5,7 @@ import settings
 import tasks
 import web
 import ./ids { SpotId }
-import ./packing { SourceFrames, Spot }
+import ./placing { SourceFrames, Spot }
 
 const time_per_spot = 5s
 const max_calls_at_once = 16

@@ -9,7 +9,7 @@ import server/verbs { Verbs }
 import ./breaks { Break }
 import ./ids { BreakId, SpotId }
 import ./ingest { Feed }
-import ./packing
+import ./placing
 import ./state { State, database }
 import ./views
 
@@ -99,7 +99,7 @@ fn log_problems(date: Date, id: Str, attempt: Break) {
   with Log = logging.ExtraFields { fields: [("date", "{date}"), ("break", "{id}")] } {
     match attempt.outcome {
       :pending => {}
-      :packed(spots) => for spot in packing.pack(attempt.slot, spots).not_fitting {
+      :packed(spots) => for spot in placing.place(attempt.slot, spots).not_fitting {
         logging.warn("a spot doesn't fit its break", [("spot", "{spot.id}")])
       }
       :failed(failures) => for failure in failures {

@@ -4,7 +4,7 @@ import csv
 import ./breaks { Break }
 import ./fillers { FillerList }
 import ./filling
-import ./packing { Spot }
+import ./placing { Spot }
 import ./timecode { Timecode }
 import ./views { BreakView, DayView, PlacementView }
 
@@ -182,7 +182,7 @@ pub proof fn lists_each_unpacked_break(id: Str, stored: Break, ranked: FillerLis
 pub proof fn airs_as_packed(id: Str, stored: Break, ranked: FillerList?) {
   claim every at, row in rows_of(views.of_row(id, stored, ranked)) {
     match stored.outcome {
-      :packed(spots) => if packing.pack(stored.slot, spots).placed.get(at) is some(placement) {
+      :packed(spots) => if placing.place(stored.slot, spots).placed.get(at) is some(placement) {
         airs(row, placement.spot.id, "placed", placement.start, placement.frames)
       } else {
         is_idle(row, "not_fitting") or (ranked is not none and is_filling(row))
@@ -199,7 +199,7 @@ pub proof fn airs_as_filled(id: Str, stored: Break, spots: List<Spot>, ranked: F
 
   spec rows = rows_of(views.of_row(id, stored, ranked))
   spec filled = filling.fill(stored.slot, spots, ranked)
-  spec first = packing.pack(stored.slot, spots).placed.size
+  spec first = placing.place(stored.slot, spots).placed.size
   spec end = first + filled.fillers.size
   claim rows.size >= end + if filled.slate is none { 0 } else { 1 }
   claim every at, filler in filled.fillers {

@@ -1,7 +1,7 @@
 // Each test breaks a rule in `State.rules` on purpose, so that it's noticed if one is weakened.
 import ./breaks { Outcome }
 import ./ingest { Failure, Problem }
-import ./packing { Spot }
+import ./placing { Spot }
 
 fn march(day: Int) -> Date { Date.of(2027, 3, day) else panic("that's a date") }
 

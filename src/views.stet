@@ -8,7 +8,7 @@ import ./fillers { FillerList }
 import ./filling { Filling, Slate }
 import ./ids { SpotId }
 import ./ingest { Failure }
-import ./packing { Packing, Placement, Spot }
+import ./placing { Placing, Placement, Spot }
 import ./state { State }
 import ./timecode { Timecode }
 
@@ -158,7 +158,7 @@ pub fn of_row(id: Str, row: Break, ranked: FillerList?) -> BreakView {
   claim match row.outcome {
     :packed(spots) => result.status == :packed
       and result.failures == []
-      and result.shows(packing.pack(row.slot, spots))
+      and result.shows(placing.place(row.slot, spots))
     :failed(failures) => result.status == :failed
       and result.failures == failures
       and result.placed == []
@@ -197,7 +197,7 @@ pub fn of_row(id: Str, row: Break, ranked: FillerList?) -> BreakView {
   match row.outcome {
     :pending => {}
     :packed(spots) => {
-      packed = packing.pack(row.slot, spots)
+      packed = placing.place(row.slot, spots)
       view.status = :packed
       view.placed = packed.placed.map(placement => of_placement(placement))
       view.not_fitting = packed.not_fitting.map(spot => spot.id)
@@ -240,7 +240,7 @@ fn of_slate(slate: Slate) -> SlateView {
   SlateView { start: Timecode.at(slate.start), frames: slate.frames }
 }
 
-pub spec fn BreakView.shows(self, packed: Packing) -> Bool {
+pub spec fn BreakView.shows(self, packed: Placing) -> Bool {
   @not_fitting == packed.not_fitting.map(spot => spot.id)
     and show_placements(@placed, packed.placed)
 }
@@ -309,7 +309,7 @@ pub proof fn shift_moves_only_timecodes(
   }
 
   if row.outcome is :packed(spots) {
-    packing.start_changes_only_timecodes(row.slot, moved.slot, spots)
+    placing.start_changes_only_timecodes(row.slot, moved.slot, spots)
   }
 }
 

@@ -1,5 +1,5 @@
 // A slow model of a filled day, which tries every set of fillers in every break.
-import ../packing { Spot }
+import ../placing { Spot }
 import ../timecode { Timecode }
 
 // With so few ids and such short lengths, sets often tie, and fillers are often requested spots

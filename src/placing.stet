@@ -15,11 +15,11 @@ pub data Spot { id: SpotId, source_frames: SourceFrames }
 // Where a spot airs, and for how many broadcast frames.
 pub data Placement { spot: Spot, start: DayFrame, frames: Int }
 
-pub data Packing { placed: List<Placement>, not_fitting: List<Spot> }
+pub data Placing { placed: List<Placement>, not_fitting: List<Spot> }
 
 // Airs the spots back to back from the start of the slot, in the order given. One that doesn't fit
 // in what's left is skipped, and later ones are still tried.
-pub fn pack(slot: Slot, spots: [Spot]) -> Packing {
+pub fn place(slot: Slot, spots: [Spot]) -> Placing {
   claim never panics
 
   // After every spot, the frames aired are within half a frame of the exact total.
@@ -78,24 +78,25 @@ pub fn pack(slot: Slot, spots: [Spot]) -> Packing {
     aired_total = end
   }
 
-  Packing { placed, not_fitting }
+  Placing { placed, not_fitting }
 }
 
 // A spot never gives way to a later one: the same spots air first, whatever follows them in the
 // request.
 pub proof fn later_spots_change_nothing(slot: Slot, spots: [Spot], count: Int) {
   require 0 <= count <= spots.size
-  claim spots_in(pack(slot, spots[..count]).placed).is_prefix_of(spots_in(pack(slot, spots).placed))
+  claim spots_in(place(slot, spots[..count]).placed)
+    .is_prefix_of(spots_in(place(slot, spots).placed))
 
   first_come_grows(slot, spots, count)
 }
 
 // Of any two spots that air, the one that airs first was asked for first.
 pub proof fn airs_in_order(slot: Slot, spots: [Spot], first: Int, second: Int) {
-  require 0 <= first < second < pack(slot, spots).placed.size
+  require 0 <= first < second < place(slot, spots).placed.size
   claim any at in 0..spots.size {
-    spots[at] == pack(slot, spots).placed[second].spot
-      and spots[..at].has(pack(slot, spots).placed[first].spot)
+    spots[at] == place(slot, spots).placed[second].spot
+      and spots[..at].has(place(slot, spots).placed[first].spot)
   }
 
   first_come_keeps_order(slot, spots, first, second)
@@ -106,8 +107,8 @@ pub proof fn airs_in_order(slot: Slot, spots: [Spot], first: Int, second: Int) {
 pub proof fn start_changes_only_timecodes(slot: Slot, moved: Slot, spots: [Spot]) {
   require moved.frames == slot.frames
 
-  spec was = pack(slot, spots).placed
-  spec now = pack(moved, spots).placed
+  spec was = place(slot, spots).placed
+  spec now = place(moved, spots).placed
   claim now.size == was.size and every at, placement in was {
     now[at].spot == placement.spot
       and now[at].frames == placement.frames
