@@ -1,0 +1,61 @@
+// How a stale packing is known.
+part of state
+
+fn State.new_revision(edit self) -> Int {
+  @last_revision += 1
+  @last_revision
+}
+
+// A break that has just been added, edited or shifted, so that every packing under way is stale.
+fn State.revised(edit self, take row: Break) -> Break {
+  revision = @new_revision()
+  Break { ..row, revision, as_of: revision }
+}
+
+// Whether a packing that began at this revision has begun, and can no longer be saved.
+spec fn State.is_stale(self, key: (Date, Text), began: Int, is_settled: Bool) -> Bool {
+  began <= @last_revision and not @is_in_time(key, began, is_settled)
+}
+
+spec fn State.is_in_time(self, key: (Date, Text), began: Int, is_settled: Bool) -> Bool {
+  @breaks.row(key) is some(row) and began > if is_settled { row.as_of } else { row.revision }
+}
+
+// No break has a revision that's still to be given out.
+spec fn State.has_known_revisions(self) -> Bool {
+  every key: (Date, Text) {
+    if @breaks.row(key) is some(row) {
+      row.revision <= @last_revision and row.as_of <= @last_revision
+    }
+  }
+}
+
+// Editing, shifting or deleting a break makes every packing of it that has begun stale. Settling it
+// does that to those that the feed doesn't settle.
+spec fn outdates_what_changes(before: State, after: State) -> Bool {
+  every key: (Date, Text) {
+    every began: Int {
+      if before.breaks.row(key) is some(was) and began <= before.last_revision {
+        if after.breaks.row(key) is some(now) and have_same_plan(was, now) {
+          now == was
+            or not now.outcome.is_settled()
+            or after.is_stale(key, began, is_settled: false)
+        } else {
+          after.is_stale(key, began, is_settled: true)
+            and after.is_stale(key, began, is_settled: false)
+        }
+      }
+    }
+  }
+}
+
+// A stale packing stays stale, even if its break is put back as it was.
+spec fn keeps_stale(before: State, after: State) -> Bool {
+  every key: (Date, Text) {
+    every began: Int {
+      every is_settled: Bool {
+        if before.is_stale(key, began, is_settled) { after.is_stale(key, began, is_settled) }
+      }
+    }
+  }
+}
