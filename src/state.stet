@@ -59,66 +59,38 @@ pub fn State.breaks_on(self, date: Date) -> List<(Text, Break)> {
 
 pub State is saved_state.Stored {
   fn rules(before: State, after: State, edit tx: Tx) {
-    State { breaks, last_revision, resume_points: _, fillers } = after
+    // A new table won't compile until it's listed here, so that its rules aren't forgotten.
+    State { breaks: _, last_revision: _, resume_points: _, fillers: _ } = after
 
-    within_limit = breaks.all_changes(before.breaks, ((date, _), old_row, _) => {
-      old_row is not none or breaks.count_under(date) <= max_breaks_per_day
-    })
-
-    kept_within_limit = tx.keeps_rule("a day has at most 500 breaks", within_limit)
+    kept_within_limit =
+      tx.keeps_rule("a day has at most 500 breaks", adds_within_limit(before, after))
     proved require kept_within_limit
 
-    no_overlap = breaks.all_changes(before.breaks, ((date, id), old_row, new_row) => {
-      row = new_row else return true
-      old_row?.slot == row.slot or after.is_free(date, row.slot, apart_from: id)
-    })
-
-    kept_no_overlap = tx.keeps_rule("no two breaks overlap", no_overlap)
+    kept_no_overlap = tx.keeps_rule("no two breaks overlap", adds_no_overlap(before, after))
     proved require kept_no_overlap
 
-    edits_unpack = breaks.all_changes(before.breaks, (_, old_row, new_row) => {
-      row = new_row else return true
-      if row.outcome == :pending { return true }
-      was = old_row else return false
-      was.has_same_plan(row) or was.is_same_but_for_start(row)
-    })
-
-    kept_edits_unpack =
-      tx.keeps_rule("a new or edited break is pending, unless only its start moved", edits_unpack)
+    kept_edits_unpack = tx.keeps_rule(
+      "a new or edited break is pending, unless only its start moved",
+      unpacks_edits(before, after),
+    )
     proved require kept_edits_unpack
-
-    // A row needs a new revision or the one that it has, so a stale copy can't be put back.
-    revised = breaks.all_changes(before.breaks, (_, old_row, new_row) => {
-      row = new_row else return true
-      if before.last_revision < row.revision <= last_revision { return true }
-      was = old_row else return false
-      was.revision == row.revision and was.has_same_plan(row) and not row.outcome.is_settled()
-    })
 
     kept_revised = tx.keeps_rule(
       "editing or settling a break gives it a new revision",
-      revised and last_revision >= before.last_revision,
+      revises_updates(before, after),
     )
     proved require kept_revised
 
-    // `as_of` only moves on, to a revision that's been given out, and an edit needs a new one.
-    in_order = breaks.all_changes(before.breaks, (_, old_row, new_row) => {
-      row = new_row else return true
-      if before.last_revision < row.as_of <= last_revision { return true }
-      was = old_row else return false
-      was.has_same_plan(row) and (row.as_of == was.as_of or was.as_of < row.as_of <= last_revision)
-    })
-
-    kept_in_order =
-      tx.keeps_rule("a break never goes back to before an edit or a packing", in_order)
+    kept_in_order = tx.keeps_rule(
+      "a break never goes back to before an edit or a packing",
+      orders_updates(before, after),
+    )
     proved require kept_in_order
 
-    fillers_revised = fillers.all_changes(before.fillers, (_, old_row, new_row) => {
-      new_row is some(row) and row.revision > (old_row?.revision else 0)
-    })
-
-    kept_fillers_revised =
-      tx.keeps_rule("changing a day's fillers raises their revision", fillers_revised)
+    kept_fillers_revised = tx.keeps_rule(
+      "changing a day's fillers raises their revision",
+      raises_filler_revisions(before, after),
+    )
     proved require kept_fillers_revised
 
     // These never run. They say what the rules above add up to, for every change.

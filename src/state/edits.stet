@@ -52,6 +52,10 @@ spec fn State.has_room_for(self, date: Date, id: Str) -> Bool {
   @breaks.row((date, id)) is not none or @breaks.count_in(:under(date)) < 500
 }
 
+spec fn have_same_plan(row: Break?, other: Break) -> Bool {
+  row is some(one) and one.slot == other.slot and one.spots == other.spots
+}
+
 fn State.is_free(self, date: Date, slot: Slot, apart_from: Str) -> Bool {
   claim result == @is_clear(date, slot, apart_from)
 
@@ -76,8 +80,21 @@ spec fn State.is_clear(self, date: Date, slot: Slot, apart_from: Str) -> Bool {
   }
 }
 
+fn adds_within_limit(before: State, after: State) -> Bool {
+  after.breaks.all_changes(before.breaks, ((date, _), old_row, _) => {
+    old_row is not none or after.breaks.count_under(date) <= max_breaks_per_day
+  })
+}
+
 spec fn State.has_no_overfull_day(self) -> Bool {
   every date: Date { @breaks.count_in(:under(date)) <= 500 }
+}
+
+fn adds_no_overlap(before: State, after: State) -> Bool {
+  after.breaks.all_changes(before.breaks, ((date, id), old_row, new_row) => {
+    row = new_row else return true
+    old_row?.slot == row.slot or after.is_free(date, row.slot, apart_from: id)
+  })
 }
 
 // No frame of a day belongs to two breaks.
@@ -89,6 +106,11 @@ spec fn State.has_no_shared_frame(self) -> Bool {
   }
 }
 
-spec fn have_same_plan(row: Break?, other: Break) -> Bool {
-  row is some(one) and one.slot == other.slot and one.spots == other.spots
+fn unpacks_edits(before: State, after: State) -> Bool {
+  after.breaks.all_changes(before.breaks, (_, old_row, new_row) => {
+    row = new_row else return true
+    if row.outcome == :pending { return true }
+    was = old_row else return false
+    was.has_same_plan(row) or was.is_same_but_for_start(row)
+  })
 }

@@ -32,6 +32,12 @@ spec fn changes_only_fillers(before: State, after: State, date: Date) -> Bool {
     and after.fillers.differs_only_at(before.fillers, date)
 }
 
+fn raises_filler_revisions(before: State, after: State) -> Bool {
+  after.fillers.all_changes(before.fillers, (_, old_row, new_row) => {
+    new_row is some(row) and row.revision > (old_row?.revision else 0)
+  })
+}
+
 // A day's revision only rises, and does whenever its list changes. So a stale save stays stale.
 spec fn revises_fillers(before: State, after: State) -> Bool {
   every date: Date {

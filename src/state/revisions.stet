@@ -21,6 +21,28 @@ spec fn State.is_in_time(self, key: (Date, Text), began: Int, is_settled: Bool) 
   @breaks.row(key) is some(row) and began > if is_settled { row.as_of } else { row.revision }
 }
 
+// A row needs a new revision or the one that it has, so a stale copy can't be put back.
+fn revises_updates(before: State, after: State) -> Bool {
+  after.last_revision >= before.last_revision
+    and after.breaks.all_changes(before.breaks, (_, old_row, new_row) => {
+      row = new_row else return true
+      if before.last_revision < row.revision <= after.last_revision { return true }
+      was = old_row else return false
+      was.revision == row.revision and was.has_same_plan(row) and not row.outcome.is_settled()
+    })
+}
+
+// `as_of` only moves on, to a revision that's been given out, and an edit needs a new one.
+fn orders_updates(before: State, after: State) -> Bool {
+  after.breaks.all_changes(before.breaks, (_, old_row, new_row) => {
+    row = new_row else return true
+    if before.last_revision < row.as_of <= after.last_revision { return true }
+    was = old_row else return false
+    was.has_same_plan(row)
+      and (row.as_of == was.as_of or was.as_of < row.as_of <= after.last_revision)
+  })
+}
+
 // No break has a revision that's still to be given out.
 spec fn State.has_known_revisions(self) -> Bool {
   every key: (Date, Text) {
