@@ -1,4 +1,4 @@
-// A commercial break, as it's stored.
+// A commercial break, as it's stored, and a packing that's yet to be saved in it.
 import ./ids { SpotId, has_no_repeats }
 import ./ingest { Answer, Failure }
 import ./placing { Spot }
@@ -10,7 +10,7 @@ const max_spots = 100
 pub type SpotList = List<SpotId>
   where it.size <= max_spots and has_no_repeats(it), "must list at most 100 spots, each once"
 
-// What came of the last attempt to pack a break. A packed break stores only the feed's lengths, so
+// What came of the last packing of a break. A packed break stores only the feed's lengths, so
 // every timecode that's shown comes straight from `placing.place`.
 pub type Outcome = pending | packed(List<Spot>) | failed(List<Failure>)
 
@@ -50,23 +50,33 @@ pub fn Break.is_same_but_for_start(self, other: Break) -> Bool {
   @slot.frames == other.slot.frames and @spots == other.spots and @outcome == other.outcome
 }
 
+// One request's try at packing a break: the slot and spots that it saw as it began, and what came
+// of asking the feed about them.
+pub data Packing { break_id: Text, slot: Slot, spots: SpotList, outcome: Outcome }
+  where is_for_spots(outcome, spots)
+
 // `answers` has to have each of the break's spots.
-pub fn Break.with_answers(self, answers: Map<SpotId, Answer>) -> Break {
-  claim result.slot == @slot and result.spots == @spots
+pub fn Break.packing_from(self, id: Str, answers: Map<SpotId, Answer>) -> Packing {
+  claim result.break_id == id and result.slot == @slot and result.spots == @spots
 
   // The break is packed if the feed gave a length for every spot, and then with just those lengths.
-  claim (result.outcome is :packed(_)) == @spots.all(id => answers.get(id) is some(:length(_)))
+  claim (result.outcome is :packed(_)) == @spots.all(spot => answers.get(spot) is some(:length(_)))
   claim if result.outcome is :packed(measured) {
     every spot in measured { answers.get(spot.id) == some(:length(spot.source_frames)) }
   }
 
   // Otherwise, every failure is reported.
-  claim every id in @spots {
-    if answers.get(id) is some(:failed(failure)) {
+  claim every spot in @spots {
+    if answers.get(spot) is some(:failed(failure)) {
       result.outcome is :failed(failures) and failures.has(failure)
     }
   }
 
   (measured, failures) = ingest.split_answers(@spots, answers)
-  Break { ..self, outcome: if failures.is_empty() { :packed(measured) } else { :failed(failures) } }
+  Packing {
+    break_id: id,
+    slot: @slot,
+    spots: @spots,
+    outcome: if failures.is_empty() { :packed(measured) } else { :failed(failures) },
+  }
 }

@@ -6,7 +6,7 @@ import settings
 import time { Date }
 import server/http { Request, Response, Staff }
 import server/verbs { Verbs }
-import ./breaks { Break }
+import ./breaks { Break, Packing }
 import ./ids { BreakId, SpotId }
 import ./ingest { Feed }
 import ./placing
@@ -26,25 +26,25 @@ pub fn add_routes(edit router: http.Router<Text>) {
 // and an outage of the feed can't cost the day what it has.
 fn pack_day(caller: Staff<Text>, request: Request, date: Date) -> Response {
   // All that's saved comes from the feed's answers to this request.
-  claim before State.save_attempts(_, _, saved, _) {
+  claim before State.save_packings(_, _, saved, _) {
     any Feed.measure(_, _) returned survey {
-      every (_, attempt) in saved { Break.with_answers(_, survey.answers) returned attempt }
+      every packing in saved { Break.packing_from(_, _, survey.answers) returned packing }
     }
   }
 
-  // It takes its revision before it asks the feed, and is saved as of that one.
+  // It takes its revision before it asks the feed, and is saved with that one.
   claim before Feed.measure(_, _) { State.begin_packing returned _ }
-  claim before State.save_attempts(_, _, _, as_of) { State.begin_packing returned as_of }
+  claim before State.save_packings(_, _, _, began) { State.begin_packing returned began }
 
   (began, waiting) =
     database.change(caller, (state, _) => (state.begin_packing(), state.waiting_on(date)))
   survey = settings.Given<Feed>.get().measure(waiting.flat_map(((_, row)) => row.spots))
-  attempts = waiting.map(((id, row)) => (copy id, row.with_answers(survey.answers)))
+  packings = waiting.map(((id, row)) => row.packing_from(id, survey.answers))
   next = next_to_ask(waiting, survey.late).map(at => copy waiting[at])
-  for (id, attempt) in attempts { log_problems(date, id, attempt) }
+  for packing in packings { log_problems(date, packing) }
   database.write(request, caller, (state, _) => {
-    // A stale attempt isn't saved, and the reply shows its break as it is now.
-    state.save_attempts(date, attempts, began)
+    // A stale packing isn't saved, and the reply shows its break as it is now.
+    state.save_packings(date, packings, began)
 
     // The next break may have been shifted meanwhile.
     state.set_resume_point(
@@ -73,21 +73,23 @@ fn next_to_ask(waiting: [(Text, Break)], late: Set<SpotId>) -> Int? {
 
 // A failure of the feed is a result to save and report, so it gets 200 too.
 fn pack_break(caller: Staff<Text>, request: Request, date: Date, id: BreakId) -> Response {
-  claim before State.save_attempt(_, _, _, saved, _) {
-    any Feed.measure(_, _) returned survey { Break.with_answers(_, survey.answers) returned saved }
+  claim before State.save_packing(_, _, saved, _) {
+    any Feed.measure(_, _) returned survey {
+      Break.packing_from(_, _, survey.answers) returned saved
+    }
   }
 
   claim before Feed.measure(_, _) { State.begin_packing returned _ }
-  claim before State.save_attempt(_, _, _, _, as_of) { State.begin_packing returned as_of }
+  claim before State.save_packing(_, _, _, began) { State.begin_packing returned began }
 
   (began, seen) = database.change(caller, (state, _) => {
     (state.begin_packing(), error.found(state.breaks.get((date, id))))
   })
 
-  attempt = seen.with_answers(settings.Given<Feed>.get().measure(seen.spots).answers)
-  log_problems(date, id, attempt)
+  packing = seen.packing_from(id, settings.Given<Feed>.get().measure(seen.spots).answers)
+  log_problems(date, packing)
   database.write(request, caller, (state, _) => {
-    if not state.save_attempt(date, id, attempt, began) {
+    if not state.save_packing(date, packing, began) {
       fail error.conflict("The break changed while it was being packed.", code: "changed")
     }
 
@@ -95,11 +97,11 @@ fn pack_break(caller: Staff<Text>, request: Request, date: Date, id: BreakId) ->
   })
 }
 
-fn log_problems(date: Date, id: Str, attempt: Break) {
-  with Log = logging.ExtraFields { fields: [("date", "{date}"), ("break", "{id}")] } {
-    match attempt.outcome {
+fn log_problems(date: Date, packing: Packing) {
+  with Log = logging.ExtraFields { fields: [("date", "{date}"), ("break", "{packing.break_id}")] } {
+    match packing.outcome {
       :pending => {}
-      :packed(spots) => for spot in placing.place(attempt.slot, spots).not_fitting {
+      :packed(spots) => for spot in placing.place(packing.slot, spots).not_fitting {
         logging.warn("a spot doesn't fit its break", [("spot", "{spot.id}")])
       }
       :failed(failures) => for failure in failures {

@@ -6,7 +6,7 @@ import error
 import time { Date }
 import server/saved_state { Tx }
 import server/store
-import ./breaks { Break, SpotList }
+import ./breaks { Break, Packing, SpotList }
 import ./fillers { DayFillers, FillerList }
 import ./shifting { Shift }
 import ./slot { Slot }

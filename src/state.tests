@@ -124,7 +124,7 @@ test "a break never goes back to before an edit or a packing" {
   pending = state.save_plan(march(1), "news", Slot { start: 100, frames: 50 }, [])
   packed = Break { ..pending, outcome: :packed([]) }
   (first, second, third) = (state.begin_packing(), state.begin_packing(), state.begin_packing())
-  expect state.save_attempt(march(1), "news", packed, second)
+  expect state.save_packing(march(1), pending.packing_from("news", Map()), second)
 
   moved = Break { ..packed, slot: Slot { start: 200, frames: 50 } }
   for (row, as_of, is_allowed) in [

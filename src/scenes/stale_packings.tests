@@ -27,7 +27,7 @@ test "packing doesn't undo an edit or a deletion that's made meanwhile" {
   })
 }
 
-test "an attempt isn't saved over a break that was changed and then put back as it was" {
+test "a packing isn't saved over a break that was changed and then put back as it was" {
   is_deleted = each(false, true)
   with_server(() => {
     _ = put_break("news", "18:00:00;00", 3600, ["soap"])
@@ -131,7 +131,7 @@ test "packing a day saves just the breaks that a shift made meanwhile didn't mov
 
 type Harmless = saved_unchanged | failed_by_outage | packed_alike
 
-test "an attempt stands if meanwhile its break was saved unchanged, failed or packed alike" {
+test "a packing stands if meanwhile its break was saved unchanged, failed or packed alike" {
   meanwhile = each(Harmless.all)
   with_server(() => {
     _ = put_break("news", "18:00:00;00", 3600, ["soap"])
@@ -151,7 +151,7 @@ test "an attempt stands if meanwhile its break was saved unchanged, failed or pa
   })
 }
 
-test "a slow attempt that fails doesn't undo a later one that worked" {
+test "a slow packing that fails doesn't undo a later one that worked" {
   with_server(() => {
     _ = put_break("news", "18:00:00;00", 3600, ["soap"])
     slow = interrupted(
@@ -166,7 +166,7 @@ test "a slow attempt that fails doesn't undo a later one that worked" {
   })
 }
 
-test "a slow attempt that fails doesn't undo a later one that confirmed the old lengths" {
+test "a slow packing that fails doesn't undo a later one that confirmed the old lengths" {
   with_server(() => {
     _ = put_break("news", "18:00:00;00", 3600, ["soap"])
     _ = pack_break("news")

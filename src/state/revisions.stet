@@ -12,13 +12,10 @@ fn State.revised(edit self, take row: Break) -> Break {
   Break { ..row, revision, as_of: revision }
 }
 
-// Whether a packing that began at this revision has begun, and can no longer be saved.
+// Whether it's too late to save a packing of this break that began at this revision.
 spec fn State.is_stale(self, key: (Date, Text), began: Int, is_settled: Bool) -> Bool {
-  began <= @last_revision and not @is_in_time(key, began, is_settled)
-}
-
-spec fn State.is_in_time(self, key: (Date, Text), began: Int, is_settled: Bool) -> Bool {
-  @breaks.row(key) is some(row) and began > if is_settled { row.as_of } else { row.revision }
+  row = @breaks.row(key) else return true
+  began <= if is_settled { row.as_of } else { row.revision }
 }
 
 // A row needs a new revision or the one that it has, so a stale copy can't be put back.
@@ -71,12 +68,14 @@ spec fn outdates_what_changes(before: State, after: State) -> Bool {
   }
 }
 
-// A stale packing stays stale, even if its break is put back as it was.
+// Once a packing has begun and is stale, it stays stale, even if its break is put back as it was.
 spec fn keeps_stale(before: State, after: State) -> Bool {
-  every key: (Date, Text) {
+  before.last_revision <= after.last_revision and every key: (Date, Text) {
     every began: Int {
       every is_settled: Bool {
-        if before.is_stale(key, began, is_settled) { after.is_stale(key, began, is_settled) }
+        if began <= before.last_revision and before.is_stale(key, began, is_settled) {
+          after.is_stale(key, began, is_settled)
+        }
       }
     }
   }

@@ -1,8 +1,8 @@
 // Shifting a day's later breaks.
 part of state
 
-// Moves all of a shift's breaks, or fails and moves none. Each gets a new revision, so an attempt
-// to pack it that began before the shift is stale.
+// Moves all of a shift's breaks, or fails and moves none. Each gets a new revision, so a packing
+// of it that began before the shift is stale.
 pub fn State.shift(edit self, date: Date, shift: Shift) {
   // It's only refused if a break would leave the day, or overlap or pass another. Then none moves.
   claim succeeds == (old self).has_room_to_shift(date, shift)
