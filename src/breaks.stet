@@ -1,4 +1,5 @@
 // A commercial break, as it's stored, and a packing that's yet to be saved in it.
+import server/store
 import ./ids { SpotId, has_no_repeats }
 import ./ingest { Answer, Failure }
 import ./placing { Spot }
@@ -23,17 +24,19 @@ pub fn Outcome.is_settled(self) -> Bool {
   }
 }
 
-// Revisions come from one counter, so they say what happened first. A packing takes one as it
-// begins, which is how a stale one is known.
 pub data Break {
   slot: Slot,
   spots: SpotList,
   outcome: Outcome = :pending,
-  // When it was last added, edited, shifted or settled.
-  revision: Int = 0,
-  // The same, except that a packing that settled it counts from when it began.
-  as_of: Int = 0,
+  // The revisions at which its last update ended and began. state/revisions.stet explains them.
+  update_ended: Int = 0,
+  update_began: Int = 0,
 } where is_for_spots(outcome, spots)
+
+pub Break is store.Row {
+  update_ended as "revision"
+  update_began as "as_of"
+}
 
 // A packed break has a length for each of its own spots, in order, and for no others.
 fn is_for_spots(outcome: Outcome, spots: [SpotId]) -> Bool {

@@ -8,6 +8,6 @@ pub const max_fillers = 20
 pub type FillerList = List<Spot>
   where it.size <= max_fillers and has_no_repeats(it.map(filler => filler.id))
 
-// `revision` counts the times that the day's list has been saved or deleted. A deleted list leaves
-// its row behind, so that a save which was waiting for the feed can tell.
+// `revision` counts the times that the day's list has been saved or deleted. state/revisions.stet
+// says why it's not counted as a break's revisions are.
 pub data DayFillers { list: FillerList? = none, revision: Int = 0 }

@@ -97,8 +97,8 @@ test "editing or settling a break gives it a new revision" {
   key = (march(1), "news")
   for row in [
     first,
-    Break { ..second, revision: first.revision },
-    Break { ..second, revision: second.revision + 1 },
+    Break { ..second, update_ended: first.update_ended },
+    Break { ..second, update_ended: second.update_ended + 1 },
     Break { ..second, spots: ["tea"] },
     Break { ..second, outcome: :packed([]) },
     Break { ..second, outcome: failed_with([:unknown_spot]) },
@@ -127,7 +127,7 @@ test "a break never goes back to before an edit or a packing" {
   expect state.save_packing(march(1), pending.packing_from("news", Map()), second)
 
   moved = Break { ..packed, slot: Slot { start: 200, frames: 50 } }
-  for (row, as_of, is_allowed) in [
+  for (row, update_began, is_allowed) in [
     (packed, first, false),
     (packed, third, true),
     (packed, state.last_revision + 2, false),
@@ -135,7 +135,7 @@ test "a break never goes back to before an edit or a packing" {
     (moved, state.last_revision + 1, true),
   ] {
     expect is_allowed == allows(state, (edit after) => {
-      after.breaks.put(key, Break { ..row, revision: after.new_revision(), as_of })
+      after.breaks.put(key, Break { ..row, update_ended: after.new_revision(), update_began })
     })
   }
 }

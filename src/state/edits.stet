@@ -19,7 +19,7 @@ pub fn State.save_plan(edit self, date: Date, id: Str, slot: Slot, spots: SpotLi
   claim if fails or have_same_plan(was, result) {
     identical(self, old self)
   } else {
-    result.outcome == :pending and old @last_revision < result.revision <= @last_revision
+    result.outcome == :pending and old @last_revision < result.update_ended <= @last_revision
   }
 
   // allow(slow-guard): a pending break has no lengths to loop over

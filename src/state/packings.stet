@@ -52,14 +52,18 @@ pub fn State.save_packing(edit self, date: Date, packing: Packing, began: Int) -
   if current.slot != packing.slot or current.spots != packing.spots { return false }
 
   is_settled = packing.outcome.is_settled()
-  if began <= (if is_settled { current.as_of } else { current.revision }) {
+  if began <= (if is_settled { current.update_began } else { current.update_ended }) {
     return current.outcome == packing.outcome
   }
 
   row = Break { ..current, outcome: packing.outcome }
   @breaks.put(
     (date, packing.break_id),
-    if is_settled { Break { ..row, as_of: began, revision: @new_revision() } } else { row },
+    if is_settled {
+      Break { ..row, update_began: began, update_ended: @new_revision() }
+    } else {
+      row
+    },
   )
   true
 }
@@ -99,8 +103,8 @@ spec fn spares_later_packings(before: State, after: State, began: Int) -> Bool {
 }
 
 spec fn keeps_revisions(before: State, after: State, key: (Date, Text)) -> Bool {
-  after.breaks.row(key)?.revision == before.breaks.row(key)?.revision
-    and after.breaks.row(key)?.as_of == before.breaks.row(key)?.as_of
+  after.breaks.row(key)?.update_ended == before.breaks.row(key)?.update_ended
+    and after.breaks.row(key)?.update_began == before.breaks.row(key)?.update_began
 }
 
 // No break is added, edited or deleted.
@@ -116,9 +120,10 @@ spec fn keeps_plans(before: State, after: State) -> Bool {
 spec fn moves_revisions_on(before: State, after: State) -> Bool {
   before.last_revision <= after.last_revision and every key: (Date, Text) {
     if before.breaks.row(key) is some(was) and after.breaks.row(key) is some(now) and now != was {
-      (was.as_of == now.as_of or was.as_of < now.as_of <= after.last_revision)
-        and (before.last_revision < now.revision <= after.last_revision
-          or (was.revision == now.revision and not now.outcome.is_settled()))
+      (was.update_began == now.update_began
+          or was.update_began < now.update_began <= after.last_revision)
+        and (before.last_revision < now.update_ended <= after.last_revision
+          or (was.update_ended == now.update_ended and not now.outcome.is_settled()))
     }
   }
 }

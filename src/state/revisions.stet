@@ -1,4 +1,23 @@
-// How a stale packing is known.
+// How a request that has waited for the feed finds out that it's stale, and mustn't be saved.
+//
+// Revisions come from one counter, `last_revision`, so they say what happened first. A packing
+// takes one as it begins, before it asks the feed, and that's its `began`.
+//
+// A break is updated when it's added, edited or shifted, and when a packing that the feed settled
+// is saved. It keeps the revisions at which its last update began and ended. They only differ if
+// that was a packing, since the others take no time.
+//
+// - A settled packing is stale if it began before `update_began`. So the last to begin stands,
+//   whichever ends first.
+// - One that only met an outage or a timeout is stale if it began before `update_ended`. So it
+//   never replaces a settled one that it overlapped. Saving it isn't an update, so it's in nobody's
+//   way.
+// - Either kind is stale if its break is gone. A break that's added again gets a later revision.
+//
+// A day's list of fillers counts its own revisions instead. Of two saves that overlap, the first to
+// end stands, so nothing has to record which began first. A save just reads the day's count before
+// it asks the feed, and is stale if that has changed. As a save may well find no list, deleting one
+// leaves its count behind.
 part of state
 
 fn State.new_revision(edit self) -> Int {
@@ -6,16 +25,16 @@ fn State.new_revision(edit self) -> Int {
   @last_revision
 }
 
-// A break that has just been added, edited or shifted, so that every packing under way is stale.
+// Marks a break as just added, edited or shifted, so that every packing under way is stale.
 fn State.revised(edit self, take row: Break) -> Break {
   revision = @new_revision()
-  Break { ..row, revision, as_of: revision }
+  Break { ..row, update_began: revision, update_ended: revision }
 }
 
 // Whether it's too late to save a packing of this break that began at this revision.
 spec fn State.is_stale(self, key: (Date, Text), began: Int, is_settled: Bool) -> Bool {
   row = @breaks.row(key) else return true
-  began <= if is_settled { row.as_of } else { row.revision }
+  began <= if is_settled { row.update_began } else { row.update_ended }
 }
 
 // A row needs a new revision or the one that it has, so a stale copy can't be put back.
@@ -23,20 +42,23 @@ fn revises_updates(before: State, after: State) -> Bool {
   after.last_revision >= before.last_revision
     and after.breaks.all_changes(before.breaks, (_, old_row, new_row) => {
       row = new_row else return true
-      if before.last_revision < row.revision <= after.last_revision { return true }
+      if before.last_revision < row.update_ended <= after.last_revision { return true }
       was = old_row else return false
-      was.revision == row.revision and was.has_same_plan(row) and not row.outcome.is_settled()
+      was.update_ended == row.update_ended
+        and was.has_same_plan(row)
+        and not row.outcome.is_settled()
     })
 }
 
-// `as_of` only moves on, to a revision that's been given out, and an edit needs a new one.
+// `update_began` only moves on, to a revision that's been given out, and an edit needs a new one.
 fn orders_updates(before: State, after: State) -> Bool {
   after.breaks.all_changes(before.breaks, (_, old_row, new_row) => {
     row = new_row else return true
-    if before.last_revision < row.as_of <= after.last_revision { return true }
+    if before.last_revision < row.update_began <= after.last_revision { return true }
     was = old_row else return false
     was.has_same_plan(row)
-      and (row.as_of == was.as_of or was.as_of < row.as_of <= after.last_revision)
+      and (row.update_began == was.update_began
+        or was.update_began < row.update_began <= after.last_revision)
   })
 }
 
@@ -44,7 +66,7 @@ fn orders_updates(before: State, after: State) -> Bool {
 spec fn State.has_known_revisions(self) -> Bool {
   every key: (Date, Text) {
     if @breaks.row(key) is some(row) {
-      row.revision <= @last_revision and row.as_of <= @last_revision
+      row.update_ended <= @last_revision and row.update_began <= @last_revision
     }
   }
 }

@@ -85,8 +85,8 @@ spec fn is_shifted(
       and now.slot.frames == was.slot.frames
       and now.spots == was.spots
       and now.outcome == was.outcome
-      and before.last_revision < now.revision <= after.last_revision
-      and now.as_of == now.revision
+      and before.last_revision < now.update_ended <= after.last_revision
+      and now.update_began == now.update_ended
   } else {
     after.breaks.row(key) == before.breaks.row(key)
   }
