@@ -7,7 +7,7 @@ import time { Date }
 import server/http { Request, Response, Staff }
 import server/verbs { Verbs }
 import ./breaks { Break, Packing }
-import ./ids { BreakId, SpotId }
+import ./ids { BreakId }
 import ./ingest { Feed }
 import ./placing
 import ./state { State, database }
@@ -40,35 +40,13 @@ fn pack_day(caller: Staff<Text>, request: Request, date: Date) -> Response {
     database.change(caller, (state, _) => (state.begin_packing(), state.waiting_on(date)))
   survey = settings.Given<Feed>.get().measure(waiting.flat_map(((_, row)) => row.spots))
   packings = waiting.map(((id, row)) => row.packing_from(id, survey.answers))
-  next = next_to_ask(waiting, survey.late).map(at => copy waiting[at])
   for packing in packings { log_problems(date, packing) }
   database.write(request, caller, (state, _) => {
     // A stale packing isn't saved, and the reply shows its break as it is now.
     state.save_packings(date, packings, began)
-
-    // The next break may have been shifted meanwhile.
-    state.set_resume_point(
-      date,
-      next.map(((id, row)) => state.breaks.get((date, id))?.slot.start else row.slot.start),
-    )
+    state.advance_resume_point(date, waiting, survey.late)
     http.json_of(200, views.of_day(state, date))
   })
-}
-
-// Where in `waiting` the next request should begin, or none if every break has had its turn. The
-// first had all of this request's time, so it has had its turn even if that wasn't enough.
-fn next_to_ask(waiting: [(Text, Break)], late: Set<SpotId>) -> Int? {
-  // It always moves on, and never past a break that didn't have time.
-  claim if result is some(at) { 1 <= at < waiting.size }
-  claim every at in 1..(result else waiting.size) {
-    every spot in waiting[at].1.spots { not late.has(spot) }
-  }
-
-  for at in 1..waiting.size {
-    if waiting[at].1.spots.any(spot => late.has(spot)) { return at }
-  }
-
-  none
 }
 
 // A failure of the feed is a result to save and report, so it gets 200 too.

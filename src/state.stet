@@ -8,6 +8,7 @@ import server/saved_state { Tx }
 import server/store
 import ./breaks { Break, Packing, SpotList }
 import ./fillers { DayFillers, FillerList }
+import ./ids { SpotId }
 import ./shifting { Shift }
 import ./slot { Slot }
 import ./timecode { DayFrame }
@@ -16,7 +17,6 @@ import ./timecode { DayFrame }
 pub type State {
   pub readonly breaks: store.Table<(Date, Text), Break> = store.Table(),
   last_revision: Int = 0,
-  // Where packing a day carries on, if its last request ran out of time.
   resume_points: store.Table<Date, DayFrame> = store.Table(),
   fillers: store.Table<Date, DayFillers> = store.Table(),
 }

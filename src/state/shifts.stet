@@ -49,11 +49,7 @@ pub fn State.shift(edit self, date: Date, shift: Shift) {
     @breaks.put((date, id), @revised(Break { ..row, slot: slots[at] }))
   }
 
-  // The break that packing was to carry on from keeps its turn.
-  if @resume_points.get(date) is some(point) {
-    next = current.find_where(slot => slot.start >= point)
-    @set_resume_point(date, next.map(at => slots[at].start))
-  }
+  @shift_resume_point(date, current, slots)
 }
 
 spec fn State.has_room_to_shift(self, date: Date, shift: Shift) -> Bool {
