@@ -4,6 +4,7 @@ import csv
 import ./breaks { Break }
 import ./fillers { FillerList }
 import ./filling
+import ./ids { SpotId }
 import ./placing { Spot }
 import ./timecode { Timecode }
 import ./views { BreakView, DayView, PlacementView }
@@ -11,6 +12,13 @@ import ./views { BreakView, DayView, PlacementView }
 type Row = List<Text>
 
 const header: Row = ["break", "spot", "status", "start", "frames", "problem"]
+
+// Where the claims find each cell of a row.
+const break_cell = 0
+const spot_cell = 1
+const status_cell = 2
+const start_cell = 3
+const frames_cell = 4
 
 pub fn sheet_of(day: DayView) -> csv.Writer {
   claim holds(result, table_of(day.breaks))
@@ -48,37 +56,26 @@ fn write_rows(edit sheet: csv.Writer, rows: [Row], written: ProofOnly<List<Row>>
 }
 
 fn rows_of(view: BreakView) -> List<Row> {
-  claim every row in result { row.size == 6 and row[0] == view.id }
+  if view.status == :packed { packed_rows(view) } else { unpacked_rows(view) }
+}
+
+fn packed_rows(view: BreakView) -> List<Row> {
+  claim every row in result { row.size == 6 and row[break_cell] == view.id }
   claim every spot: Text {
-    result.count(row => row[1] == spot and not is_filling(row))
-      == if view.status == :packed {
-        view.placed.count(placed => placed.spot == spot)
-          + view.not_fitting.count(other => other == spot)
-      } else if view.spots.is_empty() {
-        if spot == "" { 1 } else { 0 }
-      } else {
-        view.spots.count(other => other == spot)
-      }
+    rows_for(result, spot)
+      == view.placed.count(placed => placed.spot == spot)
+        + view.not_fitting.count(other => other == spot)
   }
 
-  claim if view.status != :packed {
-    result.size == max(view.spots.size, 1)
-      and if view.spots.is_empty() { result[0][1] == "" and result[0][5] == "" }
-  }
-
-  // A packed break has a row for each thing that airs.
-  claim if view.status == :packed {
-    result.size
-      == view.placed.size
-        + view.fillers.size
-        + (if view.slate is none { 0 } else { 1 })
-        + view.not_fitting.size
-  }
+  // There's a row for each thing that airs, in airing order, and then for each spot that doesn't.
+  claim result.size
+    == view.placed.size
+      + view.fillers.size
+      + (if view.slate is none { 0 } else { 1 })
+      + view.not_fitting.size
 
   claim every at, row in result {
-    if view.status != :packed {
-      is_idle(row, view.status.name)
-    } else if view.placed.get(at) is some(placed) {
+    if view.placed.get(at) is some(placed) {
       airs(row, placed.spot, "placed", placed.start.frame(), placed.frames)
     } else if view.fillers.get(at - view.placed.size) is some(filler) {
       airs(row, filler.spot, "filler", filler.start.frame(), filler.frames)
@@ -89,28 +86,23 @@ fn rows_of(view: BreakView) -> List<Row> {
     }
   }
 
-  match view.status {
-    :packed => {
-      placed = airing_rows(view.id, view.placed, "placed")
-      filled = airing_rows(view.id, view.fillers, "filler") + slate_rows(view)
-      left_out = view.not_fitting.map(spot => idle_row(view.id, spot, "not_fitting", ""))
-      prove every spot: Text {
-        filled.count(row => row[1] == spot and not is_filling(row)) == 0
-      }
-
-      prove every spot: Text {
-        placed.count(row => row[1] == spot and not is_filling(row))
-          == view.placed.count(each => each.spot == spot)
-      }
-
-      placed + filled + left_out
-    }
-    :pending | :failed if view.spots.is_empty() => [idle_row(view.id, "", view.status.name, "")]
-    :pending | :failed => view.spots.map(spot => {
-      failure = view.failures.first_where(failure => failure.spot == spot)
-      idle_row(view.id, spot, view.status.name, failure?.problem.name else "")
-    })
+  placed = airing_rows(view.id, view.placed, "placed")
+  filled = airing_rows(view.id, view.fillers, "filler") + slate_rows(view)
+  left_out = view.not_fitting.map(spot => idle_row(view.id, spot, "not_fitting", ""))
+  prove every spot: Text { rows_for(filled, spot) == 0 }
+  prove every spot: Text {
+    rows_for(placed, spot) == view.placed.count(each => each.spot == spot)
   }
+
+  placed + filled + left_out
+}
+
+fn unpacked_rows(view: BreakView) -> List<Row> {
+  if view.spots.is_empty() { return [idle_row(view.id, "", view.status.name, "")] }
+  view.spots.map(spot => {
+    failure = view.failures.first_where(failure => failure.spot == spot)
+    idle_row(view.id, spot, view.status.name, failure?.problem.name else "")
+  })
 }
 
 fn airing_rows(id: Str, placements: [PlacementView], status: Str) -> List<Row> {
@@ -123,7 +115,7 @@ fn slate_rows(view: BreakView) -> List<Row> {
 }
 
 fn airing_row(id: Str, spot: Str, status: Str, start: Timecode, frames: Int) -> Row {
-  claim airs(result, spot, status, start.frame(), frames) and result[0] == id
+  claim airs(result, spot, status, start.frame(), frames) and result[break_cell] == id
 
   [id, spot, status, "{start}", "{frames}", ""]
 }
@@ -146,36 +138,50 @@ pub spec fn holds(sheet: csv.Writer, table: [Row]) -> Bool {
 // Whether a playout system would air this row from `start`, for this many frames.
 spec fn airs(row: Row, spot: Str, status: Str, start: Int, frames: Int) -> Bool {
   row.size == 6
-    and row[1] == spot
-    and row[2] == status
-    and Timecode.read(row[3])?.frame() == start
-    and row[4].to_int() == frames
+    and row[spot_cell] == spot
+    and row[status_cell] == status
+    and Timecode.read(row[start_cell])?.frame() == start
+    and row[frames_cell].to_int() == frames
 }
 
 spec fn is_idle(row: Row, status: Str) -> Bool {
-  row.size == 6 and row[2] == status and row[3] == "" and row[4] == ""
+  row.size == 6 and row[status_cell] == status and row[start_cell] == "" and row[frames_cell] == ""
 }
 
-spec fn is_filling(row: Row) -> Bool { row.size == 6 and (row[2] == "filler" or row[2] == "slate") }
-
-// Apart from its fillers and slate, a stored break has exactly one row for each requested spot, and
-// no others. If it has no spots and isn't packed, it has one row that names none.
-pub proof fn lists_each_spot_once(id: Str, stored: Break, ranked: FillerList?, spot: Text) {
-  spec is_blank = stored.spots.is_empty() and stored.outcome is not :packed(_) and spot == ""
-  claim rows_of(views.of_row(id, stored, ranked))
-      .count(row => row[1] == spot and not is_filling(row))
-    == if is_blank or stored.spots.any(other => other == spot) { 1 } else { 0 }
+spec fn is_filling(row: Row) -> Bool {
+  row.size == 6 and (row[status_cell] == "filler" or row[status_cell] == "slate")
 }
 
-// A break that won't air is never missing from the list, whatever it holds.
+// How many rows list this spot, other than as a filler.
+spec fn rows_for(rows: [Row], spot: Str) -> Int {
+  rows.count(row => row.size == 6 and row[spot_cell] == spot and not is_filling(row))
+}
+
+// Apart from fillers and slate, there's exactly one row for each of these spots, and no others.
+spec fn has_each_once(rows: [Row], spots: [SpotId]) -> Bool {
+  every spot: Text {
+    rows_for(rows, spot) == if spots.any(other => other == spot) { 1 } else { 0 }
+  }
+}
+
+pub proof fn lists_each_packed_spot_once(id: Str, stored: Break, ranked: FillerList?) {
+  require stored.outcome is :packed(_)
+  claim has_each_once(rows_of(views.of_row(id, stored, ranked)), stored.spots)
+}
+
+// A break that won't air is never missing from the list. It has a row for each of its spots, or if
+// it has none, one row with just its id and status.
 pub proof fn lists_each_unpacked_break(id: Str, stored: Break, ranked: FillerList?) {
   require stored.outcome is not :packed(_)
 
   spec rows = rows_of(views.of_row(id, stored, ranked))
   spec status = if stored.outcome == :pending { "pending" } else { "failed" }
-  claim rows.size == max(stored.spots.size, 1)
-  claim every row in rows { is_idle(row, status) and row[0] == id }
-  claim if stored.spots.is_empty() { rows[0][1] == "" and rows[0][5] == "" }
+  claim every row in rows { is_idle(row, status) and row[break_cell] == id }
+  claim if stored.spots.is_empty() {
+    rows == [[id, "", status, "", "", ""]]
+  } else {
+    rows.size == stored.spots.size and has_each_once(rows, stored.spots)
+  }
 }
 
 // Its first rows air just as it was packed, and no other row has a timecode but fillers and slate.
@@ -218,6 +224,6 @@ pub proof fn airs_as_filled(id: Str, stored: Break, spots: List<Spot>, ranked: F
 // No filler or slate row names one of the break's requested spots.
 pub proof fn fills_with_no_requested_spot(id: Str, stored: Break, ranked: FillerList?) {
   claim every row in rows_of(views.of_row(id, stored, ranked)) {
-    if is_filling(row) { not stored.spots.any(spot => spot == row[1]) }
+    if is_filling(row) { not stored.spots.any(spot => spot == row[spot_cell]) }
   }
 }
