@@ -125,6 +125,8 @@ pub proof fn start_changes_only_timecodes(slot: Slot, moved: Slot, spots: [Spot]
   // A spot airs for the frames between one total and the next.
   prove every at in 0..was.size { now[at].frames == was[at].frames } by {
     prove aired(was[..at + 1]) == aired(was[..at]) + was[at].frames
+
+    // The same goes for the moved slot, whose totals are the same.
     prove aired(now[..at + 1]) == aired(now[..at]) + now[at].frames
   }
 }
