@@ -153,5 +153,5 @@ fillers, and a packed break's lengths are for its own spots.
 - **Fillers.** They keep their rank when a break's own spots are left out of it. A save notices any
   change to the list that's made while it waits for the feed.
 - **Timecodes.** Their labels follow the standard count, on every frame of a day.
-- **Speed.** The largest day, of 500 breaks with 100 spots each, packs in about 2 s from a local
-  feed. It downloads in about 0.1 s, even with 20 fillers, and shifts in about 0.3 s.
+- **Speed.** The largest day, of 500 breaks with 100 spots each, packs in a few seconds from a
+  local feed. It downloads in about 0.1 s, even with 20 fillers, and shifts in about 0.3 s.
